@@ -1,0 +1,53 @@
+// Gathers characters into clusters, and writes each one out when the next begins. A cluster is a
+// character that isn't a mark, with all the marks that follow it.
+
+import ./ordering { order_marks }
+import ./tables { Tables, is_mark }
+
+// The next piece of the results. Join the pieces in order to get those of the whole text.
+pub data Output { marked: Text = "" }
+
+// How far one text has got.
+pub type Progress {
+  pub readonly bytes_read: Int = 0,
+  cluster: List<Char> = [],  // The cluster that's still open, decomposed but not yet sorted.
+}
+
+pub fn Progress.new() -> Progress { Progress {} }
+
+// Returns the clusters that this text completes.
+pub fn Progress.read(edit self, text: Str, tables: Tables) -> Output {
+  var output = Output {}
+  for c in text.chars {
+    if tables.expansion(c) is some(parts) {
+      @add(parts, tables, edit output)
+    } else {
+      @add([c], tables, edit output)
+    }
+
+    @bytes_read += c.utf8_size()
+  }
+
+  output
+}
+
+// Returns the last cluster, and starts again.
+pub fn Progress.finish(edit self, tables: Tables) -> Output {
+  var output = Output {}
+  @close_cluster(tables, edit output)
+  self = Progress.new()
+  output
+}
+
+// Adds the parts of one original character. They stay in one cluster, even if they're two letters,
+// since no offset in the original lies between them.
+fn Progress.add(edit self, parts: [Char], tables: Tables, edit output: Output) {
+  if not is_mark(tables.role(parts[0])) { @close_cluster(tables, edit output) }
+  @cluster.extend(parts)
+}
+
+fn Progress.close_cluster(edit self, tables: Tables, edit output: Output) {
+  order_marks(edit @cluster, tables)
+  for c in @cluster { output.marked.push_char(c) }
+  @cluster.clear()
+}

@@ -1,0 +1,54 @@
+import ./samples {
+  alef, alef_lamed, bet, bet_with_dagesh, dagesh, decompositions, dialytika, dialytika_tonos, lamed,
+  patah, qamats, ranges, shin, shin_dot, shin_with_dagesh_and_dot, tonos,
+}
+
+fn hebrew_normalizer() -> Normalizer { Normalizer.new(ranges, decompositions) }
+
+fn Output.append(edit self, next: Output) { @marked += next.marked }
+
+fn normalized(text: Str, chunk_size: Size = 1000) -> Output {
+  var normalizer = hebrew_normalizer(), whole = Output {}
+  for chunk in text.bytes.chunks(chunk_size) { whole.append(normalizer.push(chunk)) }
+  whole.append(normalizer.finish())
+  whole
+}
+
+test "spellings that look alike come out the same, however they're cut" {
+  text = each("{bet}{dagesh}{qamats}", "{bet}{qamats}{dagesh}", "{bet_with_dagesh}{qamats}")
+  expect normalized("{text} 😀", each(1..12)).marked == "{bet}{qamats}{dagesh} 😀"
+}
+
+test "combined characters are taken apart" {
+  expect normalized("{shin_with_dagesh_and_dot}{patah}").marked == "{shin}{patah}{dagesh}{shin_dot}"
+  expect normalized("{alef_lamed}{patah}").marked == "{alef}{lamed}{patah}"
+  expect normalized("{bet}{dialytika_tonos}{patah}").marked == "{bet}{patah}{dialytika}{tonos}"
+}
+
+test "only the last letter is held back" {
+  var normalizer = hebrew_normalizer()
+  expect normalizer.push("{alef}{bet}{dagesh}").marked == "{alef}"
+  expect normalizer.push("{patah}").marked == ""
+  expect normalizer.finish().marked == "{bet}{patah}{dagesh}"
+  expect normalizer.finish().marked == ""
+}
+
+test "bad UTF-8 is refused with its offset, and changes nothing" {
+  bad = each<List<u8>>([0xFF], [0x80], [0xC0, 0x80], [0xED, 0xA0, 0x80], [0xD7, 'x'])
+  var normalizer = hebrew_normalizer()
+  _ = normalizer.push(['a', 0xD7])
+  expect normalizer.push(concat([[0x90, 'b'], bad])) fails BadUtf8 { offset: 4 }
+  expect normalizer.push([0x91]).marked == "a"
+  expect normalizer.finish().marked == "{bet}"
+}
+
+test "a text can't end inside a character" {
+  var normalizer = hebrew_normalizer()
+  _ = normalizer.push(['a', 0xD7])
+  expect normalizer.finish() fails BadUtf8 { offset: 1 }
+  expect normalizer.push("x") fails BadUtf8 { offset: 1 }
+
+  normalizer.reset()
+  expect normalizer.push([0xFF]) fails BadUtf8 { offset: 0 }
+  expect normalizer.finish().marked == ""
+}
