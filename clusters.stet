@@ -2,10 +2,14 @@
 // character that isn't a mark, with all the marks that follow it.
 
 import ./ordering { order_marks }
-import ./tables { Tables, is_mark }
+import ./tables { Tables, is_accent, is_mark }
 
 // The next piece of the results. Join the pieces in order to get those of the whole text.
-pub data Output { marked: Text = "" }
+pub data Output {
+  marked: Text = "",  // Everything, decomposed and with its marks in order.
+  vowels: Text = "",  // The same without accents and joiners.
+  bare: Text = "",    // The same without any marks.
+}
 
 // How far one text has got.
 pub type Progress {
@@ -48,6 +52,18 @@ fn Progress.add(edit self, parts: [Char], tables: Tables, edit output: Output) {
 
 fn Progress.close_cluster(edit self, tables: Tables, edit output: Output) {
   order_marks(edit @cluster, tables)
-  for c in @cluster { output.marked.push_char(c) }
+  write(edit output.marked, @cluster)
+
+  // Vowels that a joiner kept apart are sorted again, so that a search needn't know their order.
+  @cluster.retain(c => not is_accent(tables.role(c)))
+  order_marks(edit @cluster, tables)
+  write(edit output.vowels, @cluster)
+
+  @cluster.retain(c => not is_mark(tables.role(c)))
+  write(edit output.bare, @cluster)
   @cluster.clear()
+}
+
+fn write(edit text: Text, chars: [Char]) {
+  for c in chars { text.push_char(c) }
 }

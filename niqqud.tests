@@ -1,11 +1,16 @@
 import ./samples {
-  alef, alef_lamed, bet, bet_with_dagesh, dagesh, decompositions, dialytika, dialytika_tonos, lamed,
-  patah, qamats, ranges, shin, shin_dot, shin_with_dagesh_and_dot, tonos,
+  alef, alef_lamed, bet, bet_with_dagesh, dagesh, decompositions, dialytika, dialytika_tonos,
+  etnahta, grapheme_joiner, hiriq, lamed, meteg, patah, qamats, ranges, shin, shin_dot,
+  shin_with_dagesh_and_dot, tonos,
 }
 
 fn hebrew_normalizer() -> Normalizer { Normalizer.new(ranges, decompositions) }
 
-fn Output.append(edit self, next: Output) { @marked += next.marked }
+fn Output.append(edit self, next: Output) {
+  @marked += next.marked
+  @vowels += next.vowels
+  @bare += next.bare
+}
 
 fn normalized(text: Str, chunk_size: Size = 1000) -> Output {
   var normalizer = hebrew_normalizer(), whole = Output {}
@@ -51,4 +56,18 @@ test "a text can't end inside a character" {
   normalizer.reset()
   expect normalizer.push([0xFF]) fails BadUtf8 { offset: 0 }
   expect normalizer.finish().marked == ""
+}
+
+test "the search versions leave out accents, and then vowels" {
+  output = normalized("{shin_with_dagesh_and_dot}{etnahta}{qamats}{meteg}{bet}, x", each(1, 99))
+  expect output.marked == "{shin}{qamats}{dagesh}{meteg}{shin_dot}{etnahta}{bet}, x"
+  expect output.vowels == "{shin}{qamats}{dagesh}{shin_dot}{bet}, x"
+  expect output.bare == "{shin}{bet}, x"
+}
+
+test "Jerusalem has the same vowels with or without its joiner" {
+  joined = normalized("{lamed}{patah}{grapheme_joiner}{hiriq}")
+  expect joined.marked == "{lamed}{patah}{grapheme_joiner}{hiriq}"
+  expect joined.vowels == "{lamed}{hiriq}{patah}"
+  expect normalized("{lamed}{patah}{hiriq}").vowels == joined.vowels
 }

@@ -12,6 +12,12 @@ pub table is_mark(role: Role) -> Bool {
   :vowel(_) or :accent(_) or :joiner => true
 }
 
+// Whether only the fully marked version keeps it.
+pub table is_accent(role: Role) -> Bool {
+  :other or :letter or :vowel(_) => false
+  :accent(_) or :joiner          => true
+}
+
 // Gives a role to the code points from `first` to `last`, inclusive.
 pub data CodeRange { first: u32, last: u32, role: Role }
 
