@@ -1,19 +1,22 @@
 // Gathers characters into clusters, and writes each one out when the next begins. A cluster is a
 // character that isn't a mark, with all the marks that follow it.
 
+import ./offsets { Boundary }
 import ./ordering { order_marks }
 import ./tables { Tables, is_accent, is_mark }
 
 // The next piece of the results. Join the pieces in order to get those of the whole text.
 pub data Output {
-  marked: Text = "",  // Everything, decomposed and with its marks in order.
-  vowels: Text = "",  // The same without accents and joiners.
-  bare: Text = "",    // The same without any marks.
+  marked: Text = "",                // Everything, decomposed and with its marks in order.
+  vowels: Text = "",                // The same without accents and joiners.
+  bare: Text = "",                  // The same without any marks.
+  boundaries: List<Boundary> = [],  // Where each cluster starts, and lastly where the text ends.
 }
 
 // How far one text has got.
 pub type Progress {
   pub readonly bytes_read: Int = 0,
+  cluster_start: Boundary = Boundary {},
   cluster: List<Char> = [],  // The cluster that's still open, decomposed but not yet sorted.
 }
 
@@ -46,24 +49,35 @@ pub fn Progress.finish(edit self, tables: Tables) -> Output {
 // Adds the parts of one original character. They stay in one cluster, even if they're two letters,
 // since no offset in the original lies between them.
 fn Progress.add(edit self, parts: [Char], tables: Tables, edit output: Output) {
-  if not is_mark(tables.role(parts[0])) { @close_cluster(tables, edit output) }
+  // Marks at the very start of the text are a cluster by themselves.
+  if @cluster.is_empty() or not is_mark(tables.role(parts[0])) {
+    @close_cluster(tables, edit output)
+  }
+
   @cluster.extend(parts)
 }
 
+// Writes the open cluster, if there is one, and the boundary that comes next.
 fn Progress.close_cluster(edit self, tables: Tables, edit output: Output) {
   order_marks(edit @cluster, tables)
-  write(edit output.marked, @cluster)
+  @cluster_start.marked += write(edit output.marked, @cluster)
 
   // Vowels that a joiner kept apart are sorted again, so that a search needn't know their order.
   @cluster.retain(c => not is_accent(tables.role(c)))
   order_marks(edit @cluster, tables)
-  write(edit output.vowels, @cluster)
+  @cluster_start.vowels += write(edit output.vowels, @cluster)
 
   @cluster.retain(c => not is_mark(tables.role(c)))
-  write(edit output.bare, @cluster)
+  @cluster_start.bare += write(edit output.bare, @cluster)
+
+  @cluster_start.original = @bytes_read
+  output.boundaries.push(@cluster_start)
   @cluster.clear()
 }
 
-fn write(edit text: Text, chars: [Char]) {
+// Returns how many bytes it added.
+fn write(edit text: Text, chars: [Char]) -> Int {
+  size_before = text.size
   for c in chars { text.push_char(c) }
+  text.size - size_before
 }

@@ -1,3 +1,4 @@
+import ./offsets { Boundary, Span, map_span }
 import ./samples {
   alef, alef_lamed, bet, bet_with_dagesh, dagesh, decompositions, dialytika, dialytika_tonos,
   etnahta, grapheme_joiner, hiriq, lamed, meteg, patah, qamats, ranges, shin, shin_dot,
@@ -10,6 +11,7 @@ fn Output.append(edit self, next: Output) {
   @marked += next.marked
   @vowels += next.vowels
   @bare += next.bare
+  @boundaries += next.boundaries
 }
 
 fn normalized(text: Str, chunk_size: Size = 1000) -> Output {
@@ -70,4 +72,21 @@ test "Jerusalem has the same vowels with or without its joiner" {
   expect joined.marked == "{lamed}{patah}{grapheme_joiner}{hiriq}"
   expect joined.vowels == "{lamed}{hiriq}{patah}"
   expect normalized("{lamed}{patah}{hiriq}").vowels == joined.vowels
+}
+
+test "a boundary is emitted at both ends of the text, and between its clusters" {
+  expect normalized("").boundaries == [Boundary {}]
+  expect normalized("{etnahta}{bet_with_dagesh}{meteg} ", each(1, 99)).boundaries == [
+    Boundary {},
+    Boundary { original: 2, marked: 2, vowels: 0, bare: 0 },
+    Boundary { original: 7, marked: 8, vowels: 4, bare: 2 },
+    Boundary { original: 8, marked: 9, vowels: 5, bare: 3 },
+  ]
+}
+
+test "half of a ligature maps to all of it, with its marks" {
+  output = normalized("{bet}{alef_lamed}{patah}{bet}")
+  expect output.bare == "{bet}{alef}{lamed}{bet}"
+  expect map_span(output.boundaries, Span { start: 2, end: 4 }, :bare, :original)
+    == Span { start: 2, end: 7 }
 }
