@@ -1,7 +1,8 @@
 // Gathers characters into clusters, and writes each one out when the next begins. A cluster is a
 // character that isn't a mark, with all the marks that follow it.
 
-import ./offsets { Boundary }
+import ./findings { Finding, Inspector }
+import ./offsets { Boundary, Span }
 import ./ordering { order_marks }
 import ./tables { Tables, is_accent, is_mark }
 
@@ -11,6 +12,7 @@ pub data Output {
   vowels: Text = "",                // The same without accents and joiners.
   bare: Text = "",                  // The same without any marks.
   boundaries: List<Boundary> = [],  // Where each cluster starts, and lastly where the text ends.
+  findings: List<Finding> = [],     // In the order of the original.
 }
 
 // How far one text has got.
@@ -18,6 +20,7 @@ pub type Progress {
   pub readonly bytes_read: Int = 0,
   cluster_start: Boundary = Boundary {},
   cluster: List<Char> = [],  // The cluster that's still open, decomposed but not yet sorted.
+  inspector: Inspector = Inspector.new(),
 }
 
 pub fn Progress.new() -> Progress { Progress {} }
@@ -55,6 +58,7 @@ fn Progress.add(edit self, parts: [Char], tables: Tables, edit output: Output) {
   }
 
   @cluster.extend(parts)
+  for c in parts { @inspector.inspect(c, tables.role(c), @bytes_read) }
 }
 
 // Writes the open cluster, if there is one, and the boundary that comes next.
@@ -70,6 +74,7 @@ fn Progress.close_cluster(edit self, tables: Tables, edit output: Output) {
   @cluster.retain(c => not is_mark(tables.role(c)))
   @cluster_start.bare += write(edit output.bare, @cluster)
 
+  @inspector.report(Span { start: @cluster_start.original, end: @bytes_read }, edit output.findings)
   @cluster_start.original = @bytes_read
   output.boundaries.push(@cluster_start)
   @cluster.clear()

@@ -1,3 +1,4 @@
+import ./findings { Finding, Problem }
 import ./offsets { Boundary, Span, map_span }
 import ./samples {
   alef, alef_lamed, bet, bet_with_dagesh, dagesh, decompositions, dialytika, dialytika_tonos,
@@ -11,6 +12,7 @@ fn Output.append(edit self, next: Output) {
   @marked += next.marked
   @vowels += next.vowels
   @bare += next.bare
+  @findings += next.findings
   @boundaries += next.boundaries
 }
 
@@ -89,4 +91,41 @@ test "half of a ligature maps to all of it, with its marks" {
   expect output.bare == "{bet}{alef}{lamed}{bet}"
   expect map_span(output.boundaries, Span { start: 2, end: 4 }, :bare, :original)
     == Span { start: 2, end: 7 }
+}
+
+fn problems(text: Str) -> List<(Problem, Char, Int)> {
+  normalized(text).findings.map(each => (each.problem, each.mark, each.offset))
+}
+
+test "a doubled mark is reported with its whole letter, and kept" {
+  output = normalized("{alef}{bet_with_dagesh}{dagesh}{patah}{alef}", each(1, 99))
+  expect output.marked == "{alef}{bet}{patah}{dagesh}{dagesh}{alef}"
+  expect output.findings
+    == [Finding { problem: :doubled, mark: dagesh, offset: 5, cluster: Span { start: 2, end: 9 } }]
+}
+
+test "each repeat of a mark is reported, whatever lies between" {
+  expect problems("{bet}{patah}{meteg}{grapheme_joiner}{patah}{patah}")
+    == [(:doubled, patah, 8), (:doubled, patah, 10)]
+}
+
+test "a mark without a letter is stranded, and kept" {
+  text = "{patah}{patah}{bet}\n{etnahta}"
+  expect problems(text) == [(:stranded, patah, 0), (:stranded, patah, 2), (:stranded, etnahta, 7)]
+  expect normalized(text).marked == text
+}
+
+test "sound text has no findings" {
+  expect problems("{lamed}{patah}{hiriq}{bet}{patah}").is_empty()
+  expect problems("{grapheme_joiner}{bet}{grapheme_joiner}{grapheme_joiner}{patah}").is_empty()
+}
+
+test "a new text doesn't go on from the last one's letter" {
+  var normalizer = hebrew_normalizer()
+  _ = normalizer.push("{alef}{bet}{dagesh}{dagesh}")
+  if each(true, false) { _ = normalizer.finish() } else { normalizer.reset() }
+
+  var output = normalizer.push("{patah}")
+  output.append(normalizer.finish())
+  expect output == normalized("{patah}")
 }
