@@ -1,0 +1,85 @@
+// Sample character tables for Hebrew. The classes and decompositions are Unicode's.
+#ifndef HEBREW_TABLES_H
+#define HEBREW_TABLES_H
+#include "niqqud.h"
+
+#define COUNT(array) (sizeof(array) / sizeof *(array))
+#define LETTER(first, last) {first, last, {.kind = niqqud_Role_letter}}
+#define JOINER(first, last) {first, last, {.kind = niqqud_Role_joiner}}
+#define VOWEL(first, last, class) {first, last, {.kind = niqqud_Role_vowel, .vowel = class}}
+#define ACCENT(first, last, class) {first, last, {.kind = niqqud_Role_accent, .accent = class}}
+#define COMBINED(code, ...) \
+  {code, {(const uint32_t[]){__VA_ARGS__}, COUNT(((const uint32_t[]){__VA_ARGS__}))}}
+
+static const niqqud_CodeRange hebrew_ranges[] = {
+  // Hebrew and Yiddish letters, and the dotted circle on which a lesson shows a mark by itself.
+  LETTER(0x05D0, 0x05EA), LETTER(0x05EF, 0x05F2), LETTER(0x25CC, 0x25CC),
+
+  // Latin letters, for transliteration.
+  LETTER('A', 'Z'), LETTER('a', 'z'), LETTER(0x00C0, 0x00D6), LETTER(0x00D8, 0x00F6),
+  LETTER(0x00F8, 0x024F), LETTER(0x1E00, 0x1EFF),
+
+  // Vowels, dagesh, rafe, the shin and sin dots, and varika.
+  VOWEL(0x05B0, 0x05B0, 10), VOWEL(0x05B1, 0x05B1, 11), VOWEL(0x05B2, 0x05B2, 12),
+  VOWEL(0x05B3, 0x05B3, 13), VOWEL(0x05B4, 0x05B4, 14), VOWEL(0x05B5, 0x05B5, 15),
+  VOWEL(0x05B6, 0x05B6, 16), VOWEL(0x05B7, 0x05B7, 17), VOWEL(0x05B8, 0x05B8, 18),
+  VOWEL(0x05B9, 0x05BA, 19), VOWEL(0x05BB, 0x05BB, 20), VOWEL(0x05BC, 0x05BC, 21),
+  VOWEL(0x05BF, 0x05BF, 23), VOWEL(0x05C1, 0x05C1, 24), VOWEL(0x05C2, 0x05C2, 25),
+  VOWEL(0x05C7, 0x05C7, 18), VOWEL(0xFB1E, 0xFB1E, 26),
+
+  // Chanting marks, meteg, and the upper and lower dots.
+  ACCENT(0x0591, 0x0591, 220), ACCENT(0x0592, 0x0595, 230), ACCENT(0x0596, 0x0596, 220),
+  ACCENT(0x0597, 0x0599, 230), ACCENT(0x059A, 0x059A, 222), ACCENT(0x059B, 0x059B, 220),
+  ACCENT(0x059C, 0x05A1, 230), ACCENT(0x05A2, 0x05A7, 220), ACCENT(0x05A8, 0x05A9, 230),
+  ACCENT(0x05AA, 0x05AA, 220), ACCENT(0x05AB, 0x05AC, 230), ACCENT(0x05AD, 0x05AD, 222),
+  ACCENT(0x05AE, 0x05AE, 228), ACCENT(0x05AF, 0x05AF, 230), ACCENT(0x05BD, 0x05BD, 22),
+  ACCENT(0x05C4, 0x05C4, 230), ACCENT(0x05C5, 0x05C5, 220),
+
+  // The marks that all scripts share, such as the dot that a masoretic note puts over a letter.
+  ACCENT(0x0300, 0x0314, 230), ACCENT(0x0315, 0x0315, 232), ACCENT(0x0316, 0x0319, 220),
+  ACCENT(0x031A, 0x031A, 232), ACCENT(0x031B, 0x031B, 216), ACCENT(0x031C, 0x0320, 220),
+  ACCENT(0x0321, 0x0322, 202), ACCENT(0x0323, 0x0326, 220), ACCENT(0x0327, 0x0328, 202),
+  ACCENT(0x0329, 0x0333, 220), ACCENT(0x0334, 0x0338, 1), ACCENT(0x0339, 0x033C, 220),
+  ACCENT(0x033D, 0x0344, 230), ACCENT(0x0345, 0x0345, 240), ACCENT(0x0346, 0x0346, 230),
+  ACCENT(0x0347, 0x0349, 220), ACCENT(0x034A, 0x034C, 230), ACCENT(0x034D, 0x034E, 220),
+  ACCENT(0x0350, 0x0352, 230), ACCENT(0x0353, 0x0356, 220), ACCENT(0x0357, 0x0357, 230),
+  ACCENT(0x0358, 0x0358, 232), ACCENT(0x0359, 0x035A, 220), ACCENT(0x035B, 0x035B, 230),
+  ACCENT(0x035C, 0x035C, 233), ACCENT(0x035D, 0x035E, 234), ACCENT(0x035F, 0x035F, 233),
+  ACCENT(0x0360, 0x0361, 234), ACCENT(0x0362, 0x0362, 233), ACCENT(0x0363, 0x036F, 230),
+
+  // The grapheme joiner, the zero-width joiners, the direction marks and the byte order mark.
+  JOINER(0x034F, 0x034F), JOINER(0x200C, 0x200F), JOINER(0xFEFF, 0xFEFF),
+};
+
+// Letters with a mark built in, wide letters, the alef-lamed ligature, and four duplicate marks.
+static const niqqud_Decomposition hebrew_decompositions[] = {
+  COMBINED(0x0340, 0x0300), COMBINED(0x0341, 0x0301), COMBINED(0x0343, 0x0313),
+  COMBINED(0x0344, 0x0308, 0x0301), COMBINED(0xFB1D, 0x05D9, 0x05B4),
+  COMBINED(0xFB1F, 0x05F2, 0x05B7), COMBINED(0xFB20, 0x05E2), COMBINED(0xFB21, 0x05D0),
+  COMBINED(0xFB22, 0x05D3), COMBINED(0xFB23, 0x05D4), COMBINED(0xFB24, 0x05DB),
+  COMBINED(0xFB25, 0x05DC), COMBINED(0xFB26, 0x05DD), COMBINED(0xFB27, 0x05E8),
+  COMBINED(0xFB28, 0x05EA), COMBINED(0xFB2A, 0x05E9, 0x05C1), COMBINED(0xFB2B, 0x05E9, 0x05C2),
+  COMBINED(0xFB2C, 0xFB49, 0x05C1), COMBINED(0xFB2D, 0xFB49, 0x05C2),
+  COMBINED(0xFB2E, 0x05D0, 0x05B7), COMBINED(0xFB2F, 0x05D0, 0x05B8),
+  COMBINED(0xFB30, 0x05D0, 0x05BC), COMBINED(0xFB31, 0x05D1, 0x05BC),
+  COMBINED(0xFB32, 0x05D2, 0x05BC), COMBINED(0xFB33, 0x05D3, 0x05BC),
+  COMBINED(0xFB34, 0x05D4, 0x05BC), COMBINED(0xFB35, 0x05D5, 0x05BC),
+  COMBINED(0xFB36, 0x05D6, 0x05BC), COMBINED(0xFB38, 0x05D8, 0x05BC),
+  COMBINED(0xFB39, 0x05D9, 0x05BC), COMBINED(0xFB3A, 0x05DA, 0x05BC),
+  COMBINED(0xFB3B, 0x05DB, 0x05BC), COMBINED(0xFB3C, 0x05DC, 0x05BC),
+  COMBINED(0xFB3E, 0x05DE, 0x05BC), COMBINED(0xFB40, 0x05E0, 0x05BC),
+  COMBINED(0xFB41, 0x05E1, 0x05BC), COMBINED(0xFB43, 0x05E3, 0x05BC),
+  COMBINED(0xFB44, 0x05E4, 0x05BC), COMBINED(0xFB46, 0x05E6, 0x05BC),
+  COMBINED(0xFB47, 0x05E7, 0x05BC), COMBINED(0xFB48, 0x05E8, 0x05BC),
+  COMBINED(0xFB49, 0x05E9, 0x05BC), COMBINED(0xFB4A, 0x05EA, 0x05BC),
+  COMBINED(0xFB4B, 0x05D5, 0x05B9), COMBINED(0xFB4C, 0x05D1, 0x05BF),
+  COMBINED(0xFB4D, 0x05DB, 0x05BF), COMBINED(0xFB4E, 0x05E4, 0x05BF),
+  COMBINED(0xFB4F, 0x05D0, 0x05DC),
+};
+
+static inline niqqud_NormalizerOrBadTable new_hebrew_normalizer(void) {
+  return niqqud_Normalizer_new(
+    (niqqud_CodeRangeSlice){hebrew_ranges, COUNT(hebrew_ranges)},
+    (niqqud_DecompositionSlice){hebrew_decompositions, COUNT(hebrew_decompositions)});
+}
+#endif

@@ -1,0 +1,173 @@
+// A small caller of the library, which normalizes, checks or searches a study sheet.
+#include <inttypes.h>
+#include <stdio.h>
+#include <stdlib.h>
+#include <string.h>
+#include "hebrew_tables.h"
+
+static const char usage[] =
+  "usage: sheets print marked|vowels|bare < SHEET\n"
+  "       sheets find marked|vowels|bare WORDS < SHEET\n"
+  "       sheets check < SHEET";
+
+// As with grep, 1 means that `find` found nothing. It also means that `check` found something.
+enum { EXIT_TROUBLE = 2, CHUNK_SIZE = 16384 };
+
+static _Noreturn void quit(const char *message) {
+  fprintf(stderr, "%s\n", message);
+  exit(EXIT_TROUBLE);
+}
+
+typedef struct { char *data; size_t size, capacity; } Buffer;
+
+static void append(Buffer *buffer, const void *data, size_t size) {
+  if (size == 0) return;
+  if (size > buffer->capacity - buffer->size) {
+    buffer->capacity = 2 * (buffer->size + size);
+    buffer->data = realloc(buffer->data, buffer->capacity);
+    if (!buffer->data) quit("out of memory");
+  }
+  memcpy(buffer->data + buffer->size, data, size);
+  buffer->size += size;
+}
+
+static niqqud_Version parse_version(const char *name) {
+  if (strcmp(name, "marked") == 0) return niqqud_Version_marked;
+  if (strcmp(name, "vowels") == 0) return niqqud_Version_vowels;
+  if (strcmp(name, "bare") == 0) return niqqud_Version_bare;
+  quit(usage);
+}
+
+static niqqud_Text text_of(const niqqud_Output *output, niqqud_Version version) {
+  if (version == niqqud_Version_marked) return output->marked;
+  return version == niqqud_Version_vowels ? output->vowels : output->bare;
+}
+
+static niqqud_Output accepted(niqqud_OutputOrBadUtf8 result) {
+  if (result.kind == niqqud_OutputOrBadUtf8_ok) return result.ok;
+  fprintf(stderr, "bad UTF-8 at byte %" PRId64 "\n", result.failed.offset);
+  exit(EXIT_TROUBLE);
+}
+
+// One pass over a file.
+typedef struct {
+  niqqud_Normalizer *normalizer;
+  FILE *file;
+  Buffer *original;  // Collects the file's bytes, unless it's NULL.
+  bool is_finished;
+} Reader;
+
+// Gives the next output, which the caller drops. Returns false after the last one.
+static bool read_next(Reader *reader, niqqud_Output *output) {
+  if (reader->is_finished) return false;
+
+  uint8_t chunk[CHUNK_SIZE];
+  size_t size = fread(chunk, 1, sizeof chunk, reader->file);
+  if (ferror(reader->file)) quit("can't read the sheet");
+  if (reader->original) append(reader->original, chunk, size);
+
+  reader->is_finished = size == 0;
+  *output = accepted(reader->is_finished
+    ? niqqud_Normalizer_finish(reader->normalizer)
+    : niqqud_Normalizer_push(reader->normalizer, (niqqud_Bytes){chunk, size}));
+  return true;
+}
+
+static int print(niqqud_Normalizer *normalizer, niqqud_Version version) {
+  Reader reader = {.normalizer = normalizer, .file = stdin};
+  for (niqqud_Output output; read_next(&reader, &output); niqqud_drop_Output(&output)) {
+    niqqud_Text text = text_of(&output, version);
+    if (text.size > 0) fwrite(text.data, 1, text.size, stdout);
+  }
+  return 0;
+}
+
+static int check(niqqud_Normalizer *normalizer) {
+  int status = 0;
+  Reader reader = {.normalizer = normalizer, .file = stdin};
+  for (niqqud_Output output; read_next(&reader, &output); niqqud_drop_Output(&output)) {
+    for (size_t i = 0; i < output.findings.size; i++) {
+      niqqud_Finding finding = output.findings.data[i];
+      printf("%" PRId64 "-%" PRId64 " %s U+%04" PRIX32 " at %" PRId64 "\n", finding.cluster.start,
+             finding.cluster.end, finding.problem == niqqud_Problem_doubled ? "doubled" : "stranded",
+             finding.mark, finding.offset);
+      status = 1;
+    }
+  }
+  return status;
+}
+
+// The words have to be normalized just as the sheet is.
+static Buffer normalize_words(niqqud_Normalizer *normalizer, niqqud_Version version,
+                              const char *words) {
+  niqqud_Bytes bytes = {(const uint8_t *)words, strlen(words)};
+  niqqud_Output outputs[2];
+  outputs[0] = accepted(niqqud_Normalizer_push(normalizer, bytes));
+  outputs[1] = accepted(niqqud_Normalizer_finish(normalizer));
+
+  Buffer normalized = {0};
+  for (size_t i = 0; i < COUNT(outputs); i++) {
+    niqqud_Text text = text_of(&outputs[i], version);
+    append(&normalized, text.data, text.size);
+    niqqud_drop_Output(&outputs[i]);
+  }
+  return normalized;
+}
+
+// Prints each match's span in the sheet, and the sheet's own bytes there.
+static int find(niqqud_Normalizer *normalizer, niqqud_Version version, const char *words) {
+  Buffer wanted = normalize_words(normalizer, version, words);
+  if (wanted.size == 0) quit("that version of the words is empty");
+
+  Buffer original = {0}, searched = {0}, boundaries = {0};
+  Reader reader = {.normalizer = normalizer, .file = stdin, .original = &original};
+  for (niqqud_Output output; read_next(&reader, &output); niqqud_drop_Output(&output)) {
+    niqqud_Text text = text_of(&output, version);
+    append(&searched, text.data, text.size);
+    append(&boundaries, output.boundaries.data, output.boundaries.size * sizeof(niqqud_Boundary));
+  }
+
+  niqqud_BoundarySlice map = {(const niqqud_Boundary *)boundaries.data,
+                              boundaries.size / sizeof(niqqud_Boundary)};
+  int status = 1;
+  for (size_t at = 0; at + wanted.size <= searched.size; at++) {
+    if (memcmp(searched.data + at, wanted.data, wanted.size) != 0) continue;
+
+    niqqud_Span match = {.start = (int64_t)at, .end = (int64_t)(at + wanted.size)};
+    niqqud_SpanOrBadSpan mapped = niqqud_map_span(map, &match, version, niqqud_Version_original);
+    if (mapped.kind != niqqud_SpanOrBadSpan_ok) quit("bug: a match lies outside the sheet");
+
+    printf("%" PRId64 "-%" PRId64 " ", mapped.ok.start, mapped.ok.end);
+    fwrite(original.data + mapped.ok.start, 1, (size_t)(mapped.ok.end - mapped.ok.start), stdout);
+    putchar('\n');
+    status = 0;
+  }
+
+  free(wanted.data);
+  free(original.data);
+  free(searched.data);
+  free(boundaries.data);
+  return status;
+}
+
+static int run(niqqud_Normalizer *normalizer, int count, char **args) {
+  if (count == 1 && strcmp(args[0], "check") == 0) return check(normalizer);
+  if (count == 2 && strcmp(args[0], "print") == 0) return print(normalizer, parse_version(args[1]));
+  if (count == 3 && strcmp(args[0], "find") == 0) {
+    return find(normalizer, parse_version(args[1]), args[2]);
+  }
+  quit(usage);
+}
+
+int main(int argc, char **argv) {
+  niqqud_NormalizerOrBadTable made = new_hebrew_normalizer();
+  if (made.kind == niqqud_NormalizerOrBadTable_failed) {
+    fprintf(stderr, "the tables are wrong at U+%04" PRIX32 "\n", made.failed.code);
+    return EXIT_TROUBLE;
+  }
+
+  int status = run(&made.ok, argc - 1, argv + 1);
+  niqqud_drop_Normalizer(&made.ok);
+  if (fflush(stdout) != 0 || ferror(stdout)) quit("can't write the output");
+  return status;
+}

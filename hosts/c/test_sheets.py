@@ -1,0 +1,53 @@
+"""Runs the built C caller, whose path is in SHEETS."""
+import os
+import subprocess
+import unittest
+
+BET, SHIN, LAMED, VAV, FINAL_MEM = "בשלום"
+PATAH, QAMATS, HOLAM, DAGESH, SHIN_DOT, ETNAHTA = "\u05b7\u05b8\u05b9\u05bc\u05c1\u0591"
+
+SHALOM = SHIN + QAMATS + SHIN_DOT + LAMED + VAV + HOLAM + FINAL_MEM
+SHALOM_TYPED = SHIN + SHIN_DOT + QAMATS + LAMED + ETNAHTA + VAV + HOLAM + FINAL_MEM
+SHALOM_COMBINED = "\ufb2a" + QAMATS + LAMED + "\ufb4b" + FINAL_MEM
+
+
+def sheets(sheet, *args):
+    """Returns the exit code, and all that was printed."""
+    data = sheet.encode() if isinstance(sheet, str) else sheet
+    done = subprocess.run([os.environ["SHEETS"], *args], input=data, capture_output=True, timeout=120)
+    return done.returncode, (done.stdout + done.stderr).decode()
+
+
+class Commands(unittest.TestCase):
+    def test_print(self):
+        self.assertEqual(sheets(SHALOM_COMBINED, "print", "marked"), (0, SHALOM))
+        self.assertEqual(sheets(SHALOM_TYPED, "print", "vowels"), (0, SHALOM))
+        self.assertEqual(sheets(SHALOM_TYPED, "print", "bare"), (0, "שלום"))
+        self.assertEqual(sheets("", "print", "marked"), (0, ""))
+
+    def test_find_shows_each_original_spelling(self):
+        sheet = f"{SHALOM_TYPED} {SHALOM_COMBINED}"
+        typed, combined = f"0-16 {SHALOM_TYPED}\n", f"17-29 {SHALOM_COMBINED}\n"
+        self.assertEqual(sheets(sheet, "find", "bare", "שלום"), (0, typed + combined))
+        self.assertEqual(sheets(sheet, "find", "vowels", SHALOM_COMBINED), (0, typed + combined))
+        self.assertEqual(sheets(sheet, "find", "marked", SHALOM), (0, combined))
+        self.assertEqual(sheets(sheet, "find", "bare", BET), (1, ""))
+
+    def test_finding_a_mark_shows_its_whole_letter(self):
+        self.assertEqual(sheets(SHALOM_TYPED, "find", "marked", QAMATS), (0, f"0-6 {SHALOM_TYPED[:3]}\n"))
+
+    def test_check(self):
+        self.assertEqual(sheets(SHALOM_TYPED, "check"), (0, ""))
+        self.assertEqual(
+            sheets(f"\ufb31{DAGESH} {PATAH}", "check"),
+            (1, "0-5 doubled U+05BC at 3\n5-8 stranded U+05B7 at 6\n"))
+
+    def test_trouble(self):
+        self.assertEqual(sheets(b"ab\xff", "check"), (2, "bad UTF-8 at byte 2\n"))
+        self.assertEqual(sheets(b"ab\xd7", "check"), (2, "bad UTF-8 at byte 2\n"))
+        self.assertEqual(sheets("", "find", "bare", PATAH), (2, "that version of the words is empty\n"))
+        self.assertEqual(sheets("", "print", "loud")[0], 2)
+
+
+if __name__ == "__main__":
+    unittest.main()
