@@ -2,25 +2,15 @@ import ./findings { Finding, Problem }
 import ./offsets { Boundary, Span, map_span }
 import ./samples {
   alef, alef_lamed, bet, bet_with_dagesh, dagesh, decompositions, dialytika, dialytika_tonos,
-  etnahta, grapheme_joiner, hiriq, lamed, meteg, patah, qamats, ranges, shin, shin_dot,
+  etnahta, grapheme_joiner, hiriq, lamed, meteg, normalize, patah, qamats, ranges, shin, shin_dot,
   shin_with_dagesh_and_dot, tonos,
 }
 
 fn hebrew_normalizer() -> Normalizer { Normalizer.new(ranges, decompositions) }
 
-fn Output.append(edit self, next: Output) {
-  @marked += next.marked
-  @vowels += next.vowels
-  @bare += next.bare
-  @findings += next.findings
-  @boundaries += next.boundaries
-}
-
 fn normalized(text: Str, chunk_size: Size = 1000) -> Output {
-  var normalizer = hebrew_normalizer(), whole = Output {}
-  for chunk in text.bytes.chunks(chunk_size) { whole.append(normalizer.push(chunk)) }
-  whole.append(normalizer.finish())
-  whole
+  var normalizer = hebrew_normalizer()
+  normalize(edit normalizer, text, chunk_size)
 }
 
 test "spellings that look alike come out the same, however they're cut" {
@@ -125,7 +115,5 @@ test "a new text doesn't go on from the last one's letter" {
   _ = normalizer.push("{alef}{bet}{dagesh}{dagesh}")
   if each(true, false) { _ = normalizer.finish() } else { normalizer.reset() }
 
-  var output = normalizer.push("{patah}")
-  output.append(normalizer.finish())
-  expect output == normalized("{patah}")
+  expect normalize(edit normalizer, "{patah}") == normalized("{patah}")
 }

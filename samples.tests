@@ -1,5 +1,7 @@
-// Tables for the tests. Marks are spelled by name, since an editor may reorder literal ones.
+// What the tests share. Marks are spelled by name, since an editor may reorder literal ones.
 
+import ./clusters { Output }
+import ./niqqud { Normalizer }
 import ./tables { CodeRange, Decomposition, Role, Tables }
 
 pub const alef = 'א'
@@ -55,3 +57,19 @@ pub const decompositions: [Decomposition; 5] = [
 ]
 
 pub fn hebrew_tables() -> Tables { Tables.new(ranges, decompositions) }
+
+// Pushes a whole text in chunks, finishes it, and joins the outputs.
+pub fn normalize(edit normalizer: Normalizer, text: [u8], chunk_size: Size = 1000) -> Output {
+  var whole = Output {}
+  for chunk in text.chunks(chunk_size) { append(edit whole, normalizer.push(chunk)) }
+  append(edit whole, normalizer.finish())
+  whole
+}
+
+fn append(edit whole: Output, next: Output) {
+  whole.marked += next.marked
+  whole.vowels += next.vowels
+  whole.bare += next.bare
+  whole.boundaries += next.boundaries
+  whole.findings += next.findings
+}
