@@ -1,6 +1,8 @@
 """Runs the built C caller, whose path is in SHEETS."""
 import os
+import random
 import subprocess
+import unicodedata
 import unittest
 
 BET, SHIN, LAMED, VAV, FINAL_MEM = "בשלום"
@@ -16,6 +18,15 @@ def sheets(sheet, *args):
     data = sheet.encode() if isinstance(sheet, str) else sheet
     done = subprocess.run([os.environ["SHEETS"], *args], input=data, capture_output=True, timeout=120)
     return done.returncode, (done.stdout + done.stderr).decode()
+
+
+def is_mark(c):
+    return unicodedata.category(c) == "Mn"
+
+
+def is_vowel(c):
+    name = unicodedata.name(c)
+    return name.startswith("HEBREW POINT") and "METEG" not in name
 
 
 class Commands(unittest.TestCase):
@@ -47,6 +58,36 @@ class Commands(unittest.TestCase):
         self.assertEqual(sheets(b"ab\xd7", "check"), (2, "bad UTF-8 at byte 2\n"))
         self.assertEqual(sheets("", "find", "bare", PATAH), (2, "that version of the words is empty\n"))
         self.assertEqual(sheets("", "print", "loud")[0], 2)
+
+
+class AgainstPython(unittest.TestCase):
+    """Python's Unicode data shares nothing with the library or the sample tables."""
+
+    def test_random_text(self):
+        blocks = [*range(0x300, 0x370), *range(0x591, 0x5F5), *range(0xFB1D, 0xFB50)]
+        plus_sign = 0xFB29  # The tables leave it alone, since it's not a letter.
+        chars = [chr(c) for c in blocks if unicodedata.category(chr(c)) != "Cn" and c != plus_sign]
+        text = "".join(random.Random(1).choices(chars + list(" a\n😀"), k=300_000))
+
+        marked = unicodedata.normalize("NFKD", text)
+        kept = (c for c in marked if not is_mark(c) or is_vowel(c))
+        self.assertTrue(sheets(text, "print", "marked") == (0, marked))
+        self.assertTrue(sheets(marked, "print", "marked") == (0, marked))
+        self.assertTrue(sheets(text, "print", "vowels") == (0, unicodedata.normalize("NFD", "".join(kept))))
+        self.assertTrue(sheets(text, "print", "bare") == (0, "".join(c for c in marked if not is_mark(c))))
+
+
+class LargeSheets(unittest.TestCase):
+    def test_a_match_in_each_of_half_a_million_words(self):
+        count = 500_000
+        expected = "".join(f"{17 * i}-{17 * i + 16} {SHALOM_TYPED}\n" for i in range(count))
+        self.assertTrue(sheets(f"{SHALOM_TYPED} " * count, "find", "bare", "שלום") == (0, expected))
+
+    def test_three_million_marks_on_one_letter(self):
+        count = 1_000_000
+        sheet = BET + (ETNAHTA + DAGESH + PATAH) * count
+        expected = BET + PATAH * count + DAGESH * count + ETNAHTA * count
+        self.assertTrue(sheets(sheet, "print", "marked") == (0, expected))
 
 
 if __name__ == "__main__":
