@@ -25,6 +25,29 @@ pub fn Boundary.offset(self, version: Version) -> Int {
 // refused if it has no bytes, or reaches past the boundaries. This takes logarithmic time.
 export fn map_span(boundaries: [Boundary], span: Span, source: Version, target: Version) -> Span
     fails BadSpan {
+  claim never panics
+  claim succeeds
+    == (span.start < span.end
+      and not boundaries.is_empty()
+      and boundaries[0].offset(source) <= span.start
+      and span.end <= boundaries[boundaries.size - 1].offset(source))
+
+  // It runs from the start of the cluster that has the span's first byte, to the end of the cluster
+  // that has its last.
+  claim if succeeds {
+    any i in 1..boundaries.size {
+      boundaries[i - 1].offset(source) <= span.start < boundaries[i].offset(source)
+        and result.start == boundaries[i - 1].offset(target)
+    }
+  }
+
+  claim if succeeds {
+    any i in 1..boundaries.size {
+      boundaries[i - 1].offset(source) < span.end <= boundaries[i].offset(source)
+        and result.end == boundaries[i].offset(target)
+    }
+  }
+
   if span.start >= span.end { fail :empty }
   if boundaries.is_empty()
       or span.start < boundaries[0].offset(source)
