@@ -1,6 +1,9 @@
 // Puts the combining marks of streaming text in a consistent order.
 
-import ./clusters { Output, Progress }
+part proofs/niqqud
+
+import ./clusters { Output, Progress, is_divided }
+import ./ordering { canonical }
 import ./tables { BadTable, CodeRange, Decomposition, Tables }
 
 // The character that starts at this offset in the original is malformed or cut off.
@@ -13,32 +16,72 @@ pub type Normalizer {
   progress: Progress = Progress.new(),
 }
 
+// The characters that some valid UTF-8 encodes.
+pub spec fn chars_of(bytes: [u8]) -> [Char] { utf8_chars(bytes).map(code => char_of(code)) }
+
+spec fn char_of(code: Int) -> Char { Char.of(u32.of(code) else 0) else '\0' }
+
+// It's ready for the start of a text.
+spec fn Normalizer.is_fresh(self) -> Bool { identical(self, Normalizer { tables: @tables }) }
+
 // Makes a normalizer with its own copy of the tables, which can be listed in any order.
 export fn Normalizer.new(ranges: [CodeRange], decompositions: [Decomposition]) -> Normalizer
     fails BadTable {
+  claim if succeeds { result.is_fresh() }
+
   Normalizer { tables: Tables.new(ranges, decompositions) }
 }
 
 // Reads the next chunk of the text, which may end anywhere, even inside a character. The last
 // letter is held back, since more of its marks may follow. A refused chunk changes nothing.
 export fn Normalizer.push(edit self, chunk: [u8]) -> Output fails BadUtf8 {
+  claim if fails { identical(self, old self) }
+  claim identical(@tables, old @tables)
+
+  // The whole characters are decomposed and written in order, apart from the open cluster.
+  spec all = old @partial + chunk
+  claim if succeeds {
+    used = all[..all.size - @partial.size]
+    used + @partial == all
+      and is_utf8(used)
+      and is_divided(
+        old @progress.cluster + @tables.decomposed(chars_of(used)),
+        result.marked.char_list(),
+        @progress.cluster,
+        @tables,
+      )
+  }
+
   bytes = concat([@partial, chunk])
   whole = bytes.trim_partial_char()
   text = whole.utf8() else fail BadUtf8 { offset: @progress.bytes_read + valid_size(whole) }
 
   @partial = bytes[whole.size..]
+  prove text.bytes == all[..all.size - @partial.size]
+  proof lists_its_chars(text)
   @progress.read(text, @tables)
 }
 
 // Ends the text, and returns what was held back. The next push begins a new text. If the text ends
 // inside a character, this fails and changes nothing.
 export fn Normalizer.finish(edit self) -> Output fails BadUtf8 {
+  claim succeeds == (old @partial).is_empty()
+  claim if fails { identical(self, old self) }
+  claim if succeeds {
+    result.marked.char_list() == canonical(old @progress.cluster, old @tables)
+  }
+
+  claim if succeeds { @is_fresh() }
+  claim identical(@tables, old @tables)
+
   if not @partial.is_empty() { fail BadUtf8 { offset: @progress.bytes_read } }
   @progress.finish(@tables)
 }
 
 // Abandons the text, as after a failure. The next push begins a new text.
 export fn Normalizer.reset(edit self) {
+  claim @is_fresh() and identical(@tables, old @tables)
+
   @partial.clear()
   @progress = Progress.new()
 }

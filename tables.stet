@@ -33,6 +33,14 @@ pub type Tables {
   roles: List<Role>,  // By code point, up to the highest that's listed.
   expansions: Map<Char, List<Char>>,
 }
+  claim is_fully_expanded(@expansions)
+
+// No combined character stands for nothing, or for another combined character.
+spec fn is_fully_expanded(expansions: Map<Char, List<Char>>) -> Bool {
+  every _, parts in expansions {
+    not parts.is_empty() and every c in parts { not expansions.has(c) }
+  }
+}
 
 pub fn Tables.new(ranges: [CodeRange], decompositions: [Decomposition]) -> Tables fails BadTable {
   Tables { roles: index_roles(ranges), expansions: expand_fully(index_parts(decompositions)) }
@@ -50,6 +58,15 @@ pub fn Tables.class(self, c: Char) -> u8 {
 
 // Returns all that a combined character stands for, or none if it isn't a combined character.
 pub fn Tables.expansion(self, c: Char) -> [Char]? { try @expansions.get(c) }
+
+pub spec fn Tables.parts(self, c: Char) -> [Char] {
+  claim not result.is_empty()
+  claim every part in result { @expansion(part) is none }
+
+  @expansion(c) else [c]
+}
+
+pub spec fn Tables.decomposed(self, chars: [Char]) -> [Char] { chars.flat_map(c => @parts(c)) }
 
 fn character(code: u32) -> Char {
   Char.of(code) else fail BadTable { fault: :not_a_character, code }
@@ -73,6 +90,10 @@ fn index_roles(ranges: [CodeRange]) -> List<Role> {
 }
 
 fn index_parts(decompositions: [Decomposition]) -> Map<Char, List<Char>> {
+  claim if succeeds {
+    every _, direct in result { not direct.is_empty() }
+  }
+
   var parts = Map<Char, List<Char>>()
   for each in decompositions {
     combined = character(each.code)
@@ -89,10 +110,17 @@ fn index_parts(decompositions: [Decomposition]) -> Map<Char, List<Char>> {
 // Replaces each part that's itself a combined character, until none is left. Each round expands
 // the characters whose parts are done, so a round that expands none has met a cycle.
 fn expand_fully(parts: Map<Char, List<Char>>) -> Map<Char, List<Char>> {
+  proved require every _, direct in parts { not direct.is_empty() }
+  claim if succeeds { is_fully_expanded(result) }
+
   var expansions = Map<Char, List<Char>>(), waiting = parts.keys()
   while not waiting.is_empty() {
+    invariant is_expanded_so_far(expansions, parts)
+
     var blocked = List<Char>()
     for combined in waiting {
+      invariant is_expanded_so_far(expansions, parts)
+
       direct = parts.get(combined) else panic("only listed characters wait")
       if direct.any(part => parts.has(part) and not expansions.has(part)) {
         blocked.push(combined)
@@ -100,7 +128,9 @@ fn expand_fully(parts: Map<Char, List<Char>>) -> Map<Char, List<Char>> {
       }
 
       var expansion = List<Char>()
-      for part in direct {
+      for at, part in direct {
+        invariant expansion.size >= at and every c in expansion { not parts.has(c) }
+
         if expansions.get(part) is some(inner) {
           expansion.extend(inner)
         } else {
@@ -116,4 +146,13 @@ fn expand_fully(parts: Map<Char, List<Char>>) -> Map<Char, List<Char>> {
   }
 
   expansions
+}
+
+spec fn is_expanded_so_far(
+  expansions: Map<Char, List<Char>>,
+  parts: Map<Char, List<Char>>,
+) -> Bool {
+  every combined, expansion in expansions {
+    parts.has(combined) and not expansion.is_empty() and every c in expansion { not parts.has(c) }
+  }
 }
