@@ -2,7 +2,10 @@
 
 part proofs/niqqud
 
-import ./clusters { Output, Progress, is_divided }
+must only panic explicitly
+
+import ./clusters { Output, Progress, cluster_starts, is_divided }
+import ./offsets { advanced }
 import ./ordering { canonical }
 import ./tables { BadTable, CodeRange, Decomposition, Tables }
 
@@ -52,9 +55,18 @@ export fn Normalizer.push(edit self, chunk: [u8]) -> Output fails BadUtf8 {
       )
   }
 
+  // Its boundaries lie at the starts of the original's clusters, and nowhere else.
+  claim if succeeds {
+    used = all[..all.size - @partial.size]
+    @progress.bytes_read == old @progress.bytes_read + used.size
+      and result.boundaries.map(each => each.original)
+        == cluster_starts(chars_of(used), old @progress.bytes_read, @tables)
+  }
+
   bytes = concat([@partial, chunk])
   whole = bytes.trim_partial_char()
-  text = whole.utf8() else fail BadUtf8 { offset: @progress.bytes_read + valid_size(whole) }
+  text = whole.utf8()
+    else fail BadUtf8 { offset: advanced(@progress.bytes_read, valid_size(whole)) }
 
   @partial = bytes[whole.size..]
   prove text.bytes == all[..all.size - @partial.size]
@@ -69,6 +81,10 @@ export fn Normalizer.finish(edit self) -> Output fails BadUtf8 {
   claim if fails { identical(self, old self) }
   claim if succeeds {
     result.marked.char_list() == canonical(old @progress.cluster, old @tables)
+  }
+
+  claim if succeeds {
+    result.boundaries.map(each => each.original) == [old @progress.bytes_read]
   }
 
   claim if succeeds { @is_fresh() }

@@ -11,6 +11,10 @@ pub data Boundary { original: Int = 0, marked: Int = 0, vowels: Int = 0, bare: I
 
 pub type BadSpan = empty | outside
 
+pub fn advanced(offset: Int, size: Int) -> Int {
+  offset.checked_add(size) else panic("no text has 2^63 bytes")
+}
+
 pub fn Boundary.offset(self, version: Version) -> Int {
   match version {
     :original => @original
