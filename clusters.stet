@@ -84,7 +84,6 @@ pub fn Progress.read(edit self, text: Str, tables: Tables) -> Output {
     )
     prove old @cluster + tables.decomposed(done + [c])
       == old @cluster + tables.decomposed(done) + tables.parts(c)
-    prove (done + [c])[..done.size] == done
     spec done = done + [c]
 
     if tables.expansion(c) is some(parts) {

@@ -69,7 +69,6 @@ export fn Normalizer.push(edit self, chunk: [u8]) -> Output fails BadUtf8 {
     else fail BadUtf8 { offset: advanced(@progress.bytes_read, valid_size(whole)) }
 
   @partial = bytes[whole.size..]
-  prove text.bytes == all[..all.size - @partial.size]
   proof lists_its_chars(text)
   @progress.read(text, @tables)
 }

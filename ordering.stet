@@ -34,27 +34,19 @@ pub fn order_marks(edit chars: [Char], tables: Tables) {
 
   var start = 0
   for at in 0..chars.size {
-    invariant 0 <= start <= at
     invariant chars[..start] == canonical((old chars)[..start], tables)
     invariant chars[start..] == (old chars)[start..]
     invariant start == 0 or tables.class((old chars)[start - 1]) == 0
-    invariant every i in start..at { tables.class((old chars)[i]) > 0 }
 
     if tables.class(chars[at]) == 0 {
-      spec done = chars[..start]
-      prove chars[start..at] == (old chars)[start..at]
       sort_run(edit chars[start..at], tables)
       proof splits_at(old chars, start, at, tables)
-      proof splits_at(old chars, at, at + 1, tables)
-      prove chars[..at + 1] == done + chars[start..at] + [chars[at]]
       start = at + 1
     }
   }
 
-  spec done = chars[..start]
   sort_run(edit chars[start..], tables)
   proof splits_at(old chars, start, chars.size, tables)
-  prove chars == done + chars[start..]
 }
 
 fn sort_run(edit run: [Char], tables: Tables) {

@@ -119,8 +119,6 @@ fn expand_fully(parts: Map<Char, List<Char>>) -> Map<Char, List<Char>> {
 
     var blocked = List<Char>()
     for combined in waiting {
-      invariant is_expanded_so_far(expansions, parts)
-
       direct = parts.get(combined) else panic("only listed characters wait")
       if direct.any(part => parts.has(part) and not expansions.has(part)) {
         blocked.push(combined)

@@ -8,7 +8,6 @@ pub proof fn closing_completes(all: [Char], written: [Char], open: [Char], table
   claim written + canonical(open, tables) == canonical(all, tables)
 
   ordering.splits(all[..written.size], open, tables)
-  prove all == all[..written.size] + open
 }
 
 proof fn one_more_char(all: [Char], written: [Char], open: [Char], parts: [Char], tables: Tables) {
@@ -19,8 +18,6 @@ proof fn one_more_char(all: [Char], written: [Char], open: [Char], parts: [Char]
   }
 
   closing_completes(all, written, open, tables)
-  prove (all + parts)[..written.size] == all[..written.size]
-  prove (all + parts)[..all.size] == all
 }
 
 // Going on from the open cluster is the same as reading everything at once.
@@ -40,6 +37,4 @@ pub proof fn divides_again(
   first = all[..written.size]
   second = (open + more)[..more_written.size]
   ordering.splits(first, second, tables)
-  prove (all + more)[..written.size + more_written.size] == first + second
-  prove (all + more)[written.size + more_written.size..] == still_open
 }

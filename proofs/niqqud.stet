@@ -105,7 +105,4 @@ proof fn lists_its_chars(text: Str) { claim text.char_list() == chars_of(text.by
 proof fn chars_join(a: [u8], b: [u8]) {
   require is_utf8(a), is_utf8(b)
   claim is_utf8(a + b) and chars_of(a + b) == chars_of(a) + chars_of(b)
-
-  utf8_join(a, b)
-  utf8_chars_join(a, b)
 }

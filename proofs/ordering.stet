@@ -14,15 +14,11 @@ pub proof fn splits(a: [Char], b: [Char], tables: Tables) {
   if b.last() is some(last) and not a.is_empty() {
     rest = b[..b.size - 1]
     splits(a, rest, tables)
-    prove (a + b)[..a.size + b.size - 1] == a + rest
     left = canonical(a, tables)
     right = canonical(rest, tables)
-    class_zero_stays(a, tables)
     class_zero_stays(rest, tables)
     at = landing(right, last, tables)
     prove landing(left + right, last, tables) == left.size + at
-    prove (left + right)[..left.size + at] == left + right[..at]
-    prove (left + right)[left.size + at..] == right[at..]
   }
 }
 
@@ -46,7 +42,6 @@ proof fn splits_at(chars: [Char], start: Int, end: Int, tables: Tables) {
     == canonical(chars[..start], tables) + canonical(chars[start..end], tables)
 
   splits(chars[..start], chars[start..end], tables)
-  prove chars[..end] == chars[..start] + chars[start..end]
 }
 
 // The index that each character of the canonical order came from.
@@ -77,8 +72,6 @@ proof fn origin_is_used_once(chars: [Char], index: Int, tables: Tables) {
   if chars.last() is some(last) {
     rest = chars[..chars.size - 1]
     origin_is_used_once(rest, index, tables)
-    at = landing(canonical(rest, tables), last, tables)
-    prove origins(rest, tables) == origins(rest, tables)[..at] + origins(rest, tables)[at..]
   }
 }
 
@@ -108,15 +101,6 @@ pub proof fn comes_out_in_order(chars: [Char], tables: Tables) {
   if not chars.is_empty() { comes_out_in_order(chars[..chars.size - 1], tables) }
 }
 
-proof fn run_rises(run: [Char], i: Int, j: Int, tables: Tables) {
-  require is_in_order(run, tables), every c in run { tables.class(c) > 0 }
-  require 0 <= i <= j < run.size
-  claim tables.class(run[i]) <= tables.class(run[j])
-  decreases j
-
-  if i < j { run_rises(run, i, j - 1, tables) }
-}
-
 // On a run of marks, the canonical order is what any stable sort gives.
 proof fn is_stable_sort(run: [Char], tables: Tables) {
   require every c in run { tables.class(c) > 0 }
@@ -127,12 +111,6 @@ proof fn is_stable_sort(run: [Char], tables: Tables) {
   from = origins(run, tables)
   origins_are_right(run, tables)
   comes_out_in_order(run, tables)
-  prove every c in sorted { tables.class(c) > 0 }
-  prove every j in 0..run.size {
-    every i in 0..j { tables.class(sorted[i]) <= tables.class(sorted[j]) }
-  } by {
-    run_rises(sorted, i, j, tables)
-  }
 
   prove every index in 0..run.size { from.count_of(index) == 1 } by {
     origin_is_used_once(run, index, tables)
@@ -173,10 +151,6 @@ pub proof fn loses_nothing(chars: [Char], c: Char, tables: Tables) {
   if chars.last() is some(last) {
     rest = chars[..chars.size - 1]
     loses_nothing(rest, c, tables)
-    earlier = canonical(rest, tables)
-    at = landing(earlier, last, tables)
-    prove earlier == earlier[..at] + earlier[at..]
-    prove chars == rest + [last]
   }
 }
 
@@ -192,8 +166,6 @@ pub proof fn classes_keep_order(chars: [Char], class: u8, tables: Tables) {
     earlier = canonical(rest, tables)
     at = landing(earlier, last, tables)
     prove earlier == earlier[..at] + earlier[at..]
-    prove chars == rest + [last]
-    filter_join(earlier[..at], earlier[at..], c => tables.class(c) == class)
     if tables.class(last) == class { filter_none(earlier[at..], c => tables.class(c) == class) }
   }
 }
