@@ -13,3 +13,15 @@
 5. A mapped range includes whole letters together with all their marks.
 6. The three versions have the same letters, and their offsets stay in step.
 7. It makes no difference where the text is cut into chunks.
+
+## Other rules
+- No mark is sorted past a character of class 0, such as the grapheme joiner. The vowels-only version drops joiners and then sorts again, so it's the same with or without them.
+- Doubled and stranded marks are reported, and never removed or mended.
+- Each repeat of a mark on one letter is a finding, even with other marks or a joiner between.
+- A mark is stranded if the last character before it, marks and joiners aside, isn't a letter. It's not also reported as doubled. A joiner is never reported.
+- Stranded marks are highlighted with the space or other character before them. At the start of a text, they're a cluster by themselves.
+- A ligature is one cluster, so a match of one of its letters highlights all of it.
+- A combined character takes its roles from its parts, and a role that's listed for it isn't used.
+- Tables are refused for a backward range, overlapping ranges, a code that isn't a character, a character that's decomposed twice or into nothing, or a cycle.
+- A span with no bytes, or one that reaches past the boundaries, is refused. A cluster that a version leaves out maps to an empty span there.
+- `sheets find` matches bytes, so matches may overlap, and a last letter matches one that has further marks after those asked for.

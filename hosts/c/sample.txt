@@ -1,0 +1,3 @@
+שָׁלוֹם עֲלֵיכֶם
+עֹשֶׂ֣ה שָׁל֑וֹם
+שַׁבָּּת ַשָׁלוֹם
