@@ -20,6 +20,10 @@ def sheets(sheet, *args):
     return done.returncode, (done.stdout + done.stderr).decode()
 
 
+def characters(*ranges):
+    return [chr(code) for first, last in ranges for code in range(first, last + 1)]
+
+
 def is_mark(c):
     return unicodedata.category(c) == "Mn"
 
@@ -75,6 +79,57 @@ class AgainstPython(unittest.TestCase):
         self.assertTrue(sheets(marked, "print", "marked") == (0, marked))
         self.assertTrue(sheets(text, "print", "vowels") == (0, unicodedata.normalize("NFD", "".join(kept))))
         self.assertTrue(sheets(text, "print", "bare") == (0, "".join(c for c in marked if not is_mark(c))))
+
+
+class SampleTables(unittest.TestCase):
+    """Tries every character of Unicode, so that no entry can be missing, wrong or extra."""
+
+    MARKS = {c for c in characters((0x300, 0x36F), (0x590, 0x5FF), (0xFB1D, 0xFB4F)) if is_mark(c)}
+    JOINERS = {unicodedata.lookup(name) for name in [
+        "COMBINING GRAPHEME JOINER", "ZERO WIDTH NON-JOINER", "ZERO WIDTH JOINER",
+        "LEFT-TO-RIGHT MARK", "RIGHT-TO-LEFT MARK", "ZERO WIDTH NO-BREAK SPACE"]}
+    LETTERS = {unicodedata.lookup("DOTTED CIRCLE")} | {
+        c for c in characters((0, 0x24F), (0x590, 0x5FF), (0x1E00, 0x1EFF))
+        if c.isalpha() and unicodedata.name(c).startswith(("HEBREW", "LATIN"))}
+    PARTS = {c: unicodedata.normalize("NFKD", c)
+             for c in characters((0x300, 0x36F), (0xFB1D, 0xFB4F)) if c.isalpha() or is_mark(c)}
+    ALL = characters((0, 0xD7FF), (0xE000, 0x10FFFF))
+
+    def assert_prints(self, version, pieces, expected):
+        """Names the first piece that comes out wrong. They have spaces between them."""
+        code, printed = sheets(" ".join(pieces), "print", version)
+        self.assertEqual(code, 0)
+        for piece, got, wanted in zip(pieces, printed.split(" "), expected, strict=True):
+            if got != wanted:
+                self.fail(f"{version} has {got!a} for {piece!a}, and not {wanted!a}")
+
+    def test_what_each_version_keeps(self):
+        pieces = [c for c in self.ALL if c != " "]
+        marked = [self.PARTS.get(c, c) for c in pieces]
+        all_marks = self.MARKS | self.JOINERS
+        accents = {c for c in all_marks if not is_vowel(c)}
+        for version, dropped in [("marked", set()), ("vowels", accents), ("bare", all_marks)]:
+            table = dict.fromkeys(map(ord, dropped))
+            self.assert_prints(version, pieces, [parts.translate(table) for parts in marked])
+
+    def test_each_pair_of_marks_is_ordered_as_in_unicode(self):
+        marks = sorted(self.MARKS | self.JOINERS)
+        pairs = [a + b for a in marks for b in marks]
+        self.assert_prints("marked", pairs, [unicodedata.normalize("NFD", pair) for pair in pairs])
+
+    def stranded_after(self, before, after):
+        """Returns the characters that give a stranded mark when they're put between these."""
+        width = 12  # Each has as many bytes, so that an offset says which it is.
+        sheet = b"".join((before + c + after).encode().ljust(width) for c in self.ALL)
+        lines = sheets(sheet, "check")[1].splitlines()
+        return {self.ALL[int(line.rpartition(" ")[2]) // width] for line in lines if "stranded" in line}
+
+    def test_only_letters_carry_marks(self):
+        letters = self.LETTERS | {c for c in self.PARTS if c.isalpha()}
+        self.assertEqual(set(self.ALL) - self.stranded_after(" ", PATAH), letters)
+
+    def test_marks_are_reported_and_joiners_are_not(self):
+        self.assertEqual(self.stranded_after(" ", ""), self.MARKS - self.JOINERS)
 
 
 class LargeSheets(unittest.TestCase):
