@@ -7,7 +7,7 @@ must only panic explicitly
 import ./clusters { Output, Progress, cluster_starts, is_divided }
 import ./offsets { advanced }
 import ./ordering { canonical }
-import ./tables { BadTable, CodeRange, Decomposition, Tables }
+import ./tables { BadTable, CodeRange, Decomposition, Tables, char_of }
 
 // The character that starts at this offset in the original is malformed or cut off.
 pub data BadUtf8 { offset: Int }
@@ -22,15 +22,15 @@ pub type Normalizer {
 // The characters that some valid UTF-8 encodes.
 pub spec fn chars_of(bytes: [u8]) -> [Char] { utf8_chars(bytes).map(code => char_of(code)) }
 
-spec fn char_of(code: Int) -> Char { Char.of(u32.of(code) else 0) else '\0' }
-
 // It's ready for the start of a text.
 spec fn Normalizer.is_fresh(self) -> Bool { identical(self, Normalizer { tables: @tables }) }
 
 // Makes a normalizer with its own copy of the tables, which can be listed in any order.
 export fn Normalizer.new(ranges: [CodeRange], decompositions: [Decomposition]) -> Normalizer
     fails BadTable {
-  claim if succeeds { result.is_fresh() }
+  claim if succeeds {
+    result.is_fresh() and result.tables.is_copy_of(ranges, decompositions)
+  }
 
   Normalizer { tables: Tables.new(ranges, decompositions) }
 }

@@ -1,5 +1,7 @@
 // The character tables that the C program supplies, checked and arranged for quick lookup.
 
+part proofs/tables
+
 // What a character is. A vowel or an accent holds its combining class, by which marks are sorted.
 // - `other` is anything that can't carry a mark, such as a space. Unlisted characters are these.
 // - `vowel` is a mark that the vowels-only version keeps.
@@ -42,7 +44,36 @@ spec fn is_fully_expanded(expansions: Map<Char, List<Char>>) -> Bool {
   }
 }
 
+// These are the tables that the caller gave, with nothing lost or added.
+pub spec fn Tables.is_copy_of(self, ranges: [CodeRange], decompositions: [Decomposition]) -> Bool {
+  every c: Char {
+    @has_listed_role(c, ranges) and @has_listed_parts(c, decompositions)
+  }
+}
+
+// A character has the role of its range, or is `other` if it's in none.
+spec fn Tables.has_listed_role(self, c: Char, ranges: [CodeRange]) -> Bool {
+  (every range in ranges {
+    if covers(range, Int(c)) { @role(c) == range.role }
+  }) and (@role(c) is :other or any range in ranges { covers(range, Int(c)) })
+}
+
+// A combined character stands for all that its listed parts do, in order. Any other is left alone.
+spec fn Tables.has_listed_parts(self, c: Char, decompositions: [Decomposition]) -> Bool {
+  (every each in decompositions {
+    if each.code == u32(c) {
+      @parts(c) == @decomposed(each.parts.map(code => char_of(code)))
+    }
+  }) and (@parts(c) == [c] or any each in decompositions { each.code == u32(c) })
+}
+
+spec fn covers(range: CodeRange, code: Int) -> Bool { range.first <= code <= range.last }
+
+pub spec fn char_of(code: Int) -> Char { Char.of(u32.of(code) else 0) else '\0' }
+
 pub fn Tables.new(ranges: [CodeRange], decompositions: [Decomposition]) -> Tables fails BadTable {
+  claim if succeeds { result.is_copy_of(ranges, decompositions) }
+
   Tables { roles: index_roles(ranges), expansions: expand_fully(index_parts(decompositions)) }
 }
 
@@ -50,6 +81,8 @@ pub fn Tables.role(self, c: Char) -> Role { @roles.get(Int(c)) else :other }
 
 // Returns the combining class. A character of class 0 never moves, and no mark moves past it.
 pub fn Tables.class(self, c: Char) -> u8 {
+  claim result == if @role(c) is :vowel(listed) | :accent(listed) { listed } else { 0 }
+
   match @role(c) {
     :vowel(class) | :accent(class) => class
     :other | :letter | :joiner => 0
@@ -73,14 +106,48 @@ fn character(code: u32) -> Char {
 }
 
 fn index_roles(ranges: [CodeRange]) -> List<Role> {
+  claim if succeeds {
+    every range in ranges {
+      range.last < result.size and every code, role in result {
+        if covers(range, code) { role == range.role }
+      }
+    }
+  }
+
+  claim if succeeds {
+    every code, role in result {
+      role is :other or any range in ranges { covers(range, code) }
+    }
+  }
+
   var roles = List<Role?>()
-  for range in ranges {
+  for at, range in ranges {
+    invariant every earlier in ranges[..at] {
+      earlier.last < roles.size and every code, role in roles {
+        if covers(earlier, code) { role == earlier.role }
+      }
+    }
+
+    invariant every code, role in roles {
+      role is none or any earlier in ranges[..at] { covers(earlier, code) }
+    }
+
     first = Int(character(range.first))
     last = Int(character(range.last))
     if first > last { fail BadTable { fault: :backward_range, code: range.first } }
 
     roles.grow_to(last + 1, none)
-    for code in first..=last {
+    spec before = roles
+    for code in first..last + 1 {
+      invariant roles.size == before.size
+      invariant every i in 0..roles.size {
+        if first <= i < code {
+          before[i] is none and roles[i] == range.role
+        } else {
+          roles[i] == before[i]
+        }
+      }
+
       if roles[code] is not none { fail BadTable { fault: :listed_twice, code: u32(code) } }
       roles[code] = range.role
     }
@@ -94,8 +161,12 @@ fn index_parts(decompositions: [Decomposition]) -> Map<Char, List<Char>> {
     every _, direct in result { not direct.is_empty() }
   }
 
+  claim if succeeds { is_index_of(result, decompositions) }
+
   var parts = Map<Char, List<Char>>()
-  for each in decompositions {
+  for at, each in decompositions {
+    invariant is_index_of(parts, decompositions[..at])
+
     combined = character(each.code)
     if parts.has(combined) { fail BadTable { fault: :listed_twice, code: each.code } }
 
@@ -112,13 +183,26 @@ fn index_parts(decompositions: [Decomposition]) -> Map<Char, List<Char>> {
 fn expand_fully(parts: Map<Char, List<Char>>) -> Map<Char, List<Char>> {
   proved require every _, direct in parts { not direct.is_empty() }
   claim if succeeds { is_fully_expanded(result) }
+  claim if succeeds {
+    is_expanded_so_far(result, parts) and follows_parts(result, parts)
+  }
+
+  claim if succeeds {
+    every c, _ in parts { result.has(c) }
+  }
 
   var expansions = Map<Char, List<Char>>(), waiting = parts.keys()
   while not waiting.is_empty() {
-    invariant is_expanded_so_far(expansions, parts)
+    invariant is_expanded_so_far(expansions, parts) and follows_parts(expansions, parts)
+    invariant every c, _ in parts { expansions.has(c) or waiting.has(c) }
 
     var blocked = List<Char>()
-    for combined in waiting {
+    for turn, combined in waiting {
+      invariant is_expanded_so_far(expansions, parts) and follows_parts(expansions, parts)
+      invariant every c, _ in parts {
+        expansions.has(c) or blocked.has(c) or waiting[turn..].has(c)
+      }
+
       direct = parts.get(combined) else panic("only listed characters wait")
       if direct.any(part => parts.has(part) and not expansions.has(part)) {
         blocked.push(combined)
@@ -128,6 +212,7 @@ fn expand_fully(parts: Map<Char, List<Char>>) -> Map<Char, List<Char>> {
       var expansion = List<Char>()
       for at, part in direct {
         invariant expansion.size >= at and every c in expansion { not parts.has(c) }
+        invariant expansion == replaced(direct[..at], expansions)
 
         if expansions.get(part) is some(inner) {
           expansion.extend(inner)
@@ -136,7 +221,9 @@ fn expand_fully(parts: Map<Char, List<Char>>) -> Map<Char, List<Char>> {
         }
       }
 
+      spec before = expansions
       expansions[combined] = expansion
+      proof one_more_expansion(before, expansions, parts, combined)
     }
 
     if blocked.size == waiting.size { fail BadTable { fault: :endless, code: u32(blocked[0]) } }
@@ -144,13 +231,4 @@ fn expand_fully(parts: Map<Char, List<Char>>) -> Map<Char, List<Char>> {
   }
 
   expansions
-}
-
-spec fn is_expanded_so_far(
-  expansions: Map<Char, List<Char>>,
-  parts: Map<Char, List<Char>>,
-) -> Bool {
-  every combined, expansion in expansions {
-    parts.has(combined) and not expansion.is_empty() and every c in expansion { not parts.has(c) }
-  }
 }
