@@ -7,7 +7,7 @@ must only panic explicitly
 import ./clusters { Output, Progress, cluster_starts, is_divided }
 import ./offsets { advanced }
 import ./ordering { canonical }
-import ./tables { BadTable, CodeRange, Decomposition, Tables, char_of }
+import ./tables { BadTable, CodeRange, Decomposition, Tables, are_valid, char_of }
 
 // The character that starts at this offset in the original is malformed or cut off.
 pub data BadUtf8 { offset: Int }
@@ -28,6 +28,7 @@ spec fn Normalizer.is_fresh(self) -> Bool { identical(self, Normalizer { tables:
 // Makes a normalizer with its own copy of the tables, which can be listed in any order.
 export fn Normalizer.new(ranges: [CodeRange], decompositions: [Decomposition]) -> Normalizer
     fails BadTable {
+  claim succeeds == are_valid(ranges, decompositions)
   claim if succeeds {
     result.is_fresh() and result.tables.is_copy_of(ranges, decompositions)
   }

@@ -71,10 +71,54 @@ spec fn covers(range: CodeRange, code: Int) -> Bool { range.first <= code <= ran
 
 pub spec fn char_of(code: Int) -> Char { Char.of(u32.of(code) else 0) else '\0' }
 
+// The tables that have to be accepted.
+pub spec fn are_valid(ranges: [CodeRange], decompositions: [Decomposition]) -> Bool {
+  are_valid_ranges(ranges)
+    and are_valid_decompositions(decompositions)
+    and not has_cycle(decompositions)
+}
+
+spec fn are_valid_ranges(ranges: [CodeRange]) -> Bool {
+  every at, range in ranges {
+    is_character(range.first)
+      and is_character(range.last)
+      and range.first <= range.last
+      and every earlier in ranges[..at] { earlier.last < range.first or range.last < earlier.first }
+  }
+}
+
+spec fn are_valid_decompositions(decompositions: [Decomposition]) -> Bool {
+  every at, each in decompositions {
+    is_character(each.code)
+      and not each.parts.is_empty()
+      and (every code in each.parts { is_character(code) })
+      and every earlier in decompositions[..at] { earlier.code != each.code }
+  }
+}
+
+spec fn is_character(code: u32) -> Bool { code < 0xD800 or 0xDFFF < code <= 0x10FFFF }
+
+spec fn has_cycle(decompositions: [Decomposition]) -> Bool {
+  any chars: List<Char> { is_cycle(chars, decompositions) }
+}
+
+// Each of these characters has one of them as a part, so taking them apart would never end.
+spec fn is_cycle(chars: [Char], decompositions: [Decomposition]) -> Bool {
+  not chars.is_empty() and every c in chars {
+    any each in decompositions {
+      each.code == u32(c) and any code in each.parts { chars.has(char_of(code)) }
+    }
+  }
+}
+
 pub fn Tables.new(ranges: [CodeRange], decompositions: [Decomposition]) -> Tables fails BadTable {
+  claim succeeds == are_valid(ranges, decompositions)
   claim if succeeds { result.is_copy_of(ranges, decompositions) }
 
-  Tables { roles: index_roles(ranges), expansions: expand_fully(index_parts(decompositions)) }
+  roles = index_roles(ranges)
+  parts = index_parts(decompositions)
+  proof has_the_same_cycles(parts, decompositions)
+  Tables { roles, expansions: expand_fully(parts) }
 }
 
 pub fn Tables.role(self, c: Char) -> Role { @roles.get(Int(c)) else :other }
@@ -106,6 +150,7 @@ fn character(code: u32) -> Char {
 }
 
 fn index_roles(ranges: [CodeRange]) -> List<Role> {
+  claim succeeds == are_valid_ranges(ranges)
   claim if succeeds {
     every range in ranges {
       range.last < result.size and every code, role in result {
@@ -122,6 +167,7 @@ fn index_roles(ranges: [CodeRange]) -> List<Role> {
 
   var roles = List<Role?>()
   for at, range in ranges {
+    invariant are_valid_ranges(ranges[..at])
     invariant every earlier in ranges[..at] {
       earlier.last < roles.size and every code, role in roles {
         if covers(earlier, code) { role == earlier.role }
@@ -138,6 +184,12 @@ fn index_roles(ranges: [CodeRange]) -> List<Role> {
 
     roles.grow_to(last + 1, none)
     spec before = roles
+    prove every earlier in ranges[..at] {
+      earlier.last < range.first
+        or range.last < earlier.first
+        or before[max(first, Int(earlier.first))] is not none
+    }
+
     for code in first..last + 1 {
       invariant roles.size == before.size
       invariant every i in 0..roles.size {
@@ -157,6 +209,7 @@ fn index_roles(ranges: [CodeRange]) -> List<Role> {
 }
 
 fn index_parts(decompositions: [Decomposition]) -> Map<Char, List<Char>> {
+  claim succeeds == are_valid_decompositions(decompositions)
   claim if succeeds {
     every _, direct in result { not direct.is_empty() }
   }
@@ -166,6 +219,7 @@ fn index_parts(decompositions: [Decomposition]) -> Map<Char, List<Char>> {
   var parts = Map<Char, List<Char>>()
   for at, each in decompositions {
     invariant is_index_of(parts, decompositions[..at])
+    invariant are_valid_decompositions(decompositions[..at])
 
     combined = character(each.code)
     if parts.has(combined) { fail BadTable { fault: :listed_twice, code: each.code } }
@@ -182,6 +236,7 @@ fn index_parts(decompositions: [Decomposition]) -> Map<Char, List<Char>> {
 // the characters whose parts are done, so a round that expands none has met a cycle.
 fn expand_fully(parts: Map<Char, List<Char>>) -> Map<Char, List<Char>> {
   proved require every _, direct in parts { not direct.is_empty() }
+  claim fails == any chars: List<Char> { is_cycle_in(chars, parts) }
   claim if succeeds { is_fully_expanded(result) }
   claim if succeeds {
     is_expanded_so_far(result, parts) and follows_parts(result, parts)
@@ -195,9 +250,16 @@ fn expand_fully(parts: Map<Char, List<Char>>) -> Map<Char, List<Char>> {
   while not waiting.is_empty() {
     invariant is_expanded_so_far(expansions, parts) and follows_parts(expansions, parts)
     invariant every c, _ in parts { expansions.has(c) or waiting.has(c) }
+    invariant avoids_cycles(expansions, parts)
 
     var blocked = List<Char>()
     for turn, combined in waiting {
+      invariant avoids_cycles(expansions, parts)
+      invariant blocked.size <= turn
+      invariant blocked.size < turn or every c in blocked {
+        parts.get(c) is some(direct) and not is_ready(direct, expansions, parts)
+      }
+
       invariant is_expanded_so_far(expansions, parts) and follows_parts(expansions, parts)
       invariant every c, _ in parts {
         expansions.has(c) or blocked.has(c) or waiting[turn..].has(c)
@@ -226,6 +288,7 @@ fn expand_fully(parts: Map<Char, List<Char>>) -> Map<Char, List<Char>> {
       proof one_more_expansion(before, expansions, parts, combined)
     }
 
+    prove if blocked.size == waiting.size { is_cycle_in(blocked, parts) }
     if blocked.size == waiting.size { fail BadTable { fault: :endless, code: u32(blocked[0]) } }
     waiting = blocked
   }

@@ -71,3 +71,23 @@ proof fn replaced_alike(chars: [Char], a: Map<Char, List<Char>>, b: Map<Char, Li
   require every c in chars { a.get(c) == b.get(c) }
   claim replaced(chars, a) == replaced(chars, b)
 }
+
+spec fn is_cycle_in(chars: [Char], parts: Map<Char, List<Char>>) -> Bool {
+  not chars.is_empty() and every c in chars {
+    parts.get(c) is some(direct) and any part in direct { chars.has(part) }
+  }
+}
+
+// No character of a cycle is ever expanded, since one of them would have to be the first.
+spec fn avoids_cycles(expansions: Map<Char, List<Char>>, parts: Map<Char, List<Char>>) -> Bool {
+  every chars: List<Char> {
+    if is_cycle_in(chars, parts) {
+      every c in chars { not expansions.has(c) }
+    }
+  }
+}
+
+proof fn has_the_same_cycles(parts: Map<Char, List<Char>>, decompositions: [Decomposition]) {
+  require is_index_of(parts, decompositions)
+  claim every chars: List<Char> { is_cycle_in(chars, parts) == is_cycle(chars, decompositions) }
+}
