@@ -7,7 +7,10 @@ must only panic explicitly
 import ./clusters { Output, Progress, cluster_starts, is_divided }
 import ./offsets { advanced }
 import ./ordering { canonical }
-import ./tables { BadTable, CodeRange, Decomposition, Tables, are_valid, char_of }
+import ./tables { BadTable, CodeRange, Decomposition, Tables, are_valid }
+import ./utf8 {
+  begins_utf8, chars_join, chars_of, lists_its_chars, stops_being_utf8, valid_size, whole_chars,
+}
 
 // The character that starts at this offset in the original is malformed or cut off.
 pub data BadUtf8 { offset: Int }
@@ -18,9 +21,6 @@ pub type Normalizer {
   partial: List<u8> = [],  // The start of a character that the last chunk cut in two.
   progress: Progress = Progress.new(),
 }
-
-// The characters that some valid UTF-8 encodes.
-pub spec fn chars_of(bytes: [u8]) -> [Char] { utf8_chars(bytes).map(code => char_of(code)) }
 
 // It's ready for the start of a text.
 spec fn Normalizer.is_fresh(self) -> Bool { identical(self, Normalizer { tables: @tables }) }
@@ -42,8 +42,15 @@ export fn Normalizer.push(edit self, chunk: [u8]) -> Output fails BadUtf8 {
   claim if fails { identical(self, old self) }
   claim identical(@tables, old @tables)
 
-  // The whole characters are decomposed and written in order, apart from the open cluster.
+  // Just what could be valid UTF-8 is accepted, and only a character that's cut off is left unread.
   spec all = old @partial + chunk
+  claim succeeds == begins_utf8(all)
+  claim if succeeds { @partial.is_empty() or not is_utf8(@partial) }
+
+  // A refusal says where the text stops being valid.
+  claim if fails BadUtf8 { offset } { stops_being_utf8(all, offset - old @progress.bytes_read) }
+
+  // The whole characters are decomposed and written in order, apart from the open cluster.
   claim if succeeds {
     used = all[..all.size - @partial.size]
     used + @partial == all
@@ -65,11 +72,10 @@ export fn Normalizer.push(edit self, chunk: [u8]) -> Output fails BadUtf8 {
   }
 
   bytes = concat([@partial, chunk])
-  whole = bytes.trim_partial_char()
-  text = whole.utf8()
-    else fail BadUtf8 { offset: advanced(@progress.bytes_read, valid_size(whole)) }
+  text = whole_chars(bytes)
+    else fail BadUtf8 { offset: advanced(@progress.bytes_read, valid_size(bytes)) }
 
-  @partial = bytes[whole.size..]
+  @partial = bytes[text.size..]
   proof lists_its_chars(text)
   @progress.read(text, @tables)
 }
@@ -78,6 +84,7 @@ export fn Normalizer.push(edit self, chunk: [u8]) -> Output fails BadUtf8 {
 // inside a character, this fails and changes nothing.
 export fn Normalizer.finish(edit self) -> Output fails BadUtf8 {
   claim succeeds == (old @partial).is_empty()
+  claim if fails BadUtf8 { offset } { offset == old @progress.bytes_read }
   claim if fails { identical(self, old self) }
   claim if succeeds {
     result.marked.char_list() == canonical(old @progress.cluster, old @tables)
@@ -100,11 +107,4 @@ export fn Normalizer.reset(edit self) {
 
   @partial.clear()
   @progress = Progress.new()
-}
-
-// Returns how many bytes at the start are valid UTF-8.
-fn valid_size(bytes: [u8]) -> Int {
-  var at = 0
-  while bytes.decode_char(at) is some((_, size)) { at += size }
-  at
 }

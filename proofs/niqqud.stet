@@ -9,6 +9,7 @@ pub fn marked_version(edit normalizer: Normalizer, chunks: [List<u8>]) -> Text {
   proved require normalizer.is_fresh()
   spec tables = old normalizer.tables
   claim identical(normalizer.tables, tables)
+  claim succeeds == is_utf8(chunks.flat_map(chunk => chunk))
   claim if succeeds { normalizer.is_fresh() }
   claim if succeeds {
     chars_of(result.bytes)
@@ -19,6 +20,7 @@ pub fn marked_version(edit normalizer: Normalizer, chunks: [List<u8>]) -> Text {
   spec var used = List<u8>()
   for at, chunk in chunks {
     invariant identical(normalizer.tables, tables)
+    invariant normalizer.partial.is_empty() or not is_utf8(normalizer.partial)
     invariant is_utf8(used) and used + normalizer.partial == chunks[..at].flat_map(each => each)
     invariant is_divided(
       tables.decomposed(chars_of(used)),
@@ -29,6 +31,9 @@ pub fn marked_version(edit normalizer: Normalizer, chunks: [List<u8>]) -> Text {
 
     spec all = normalizer.partial + chunk
     spec open = normalizer.progress.cluster
+    prove chunks == chunks[..at] + [chunk] + chunks[at + 1..]
+    prove chunks.flat_map(each => each) == used + all + chunks[at + 1..].flat_map(each => each)
+    proof utf8.middle_begins(used, all, chunks[at + 1..].flat_map(each => each))
     output = normalizer.push(chunk)
     spec more = all[..all.size - normalizer.partial.size]
     proof chars_join(used, more)
@@ -57,6 +62,7 @@ pub fn marked_version(edit normalizer: Normalizer, chunks: [List<u8>]) -> Text {
     normalizer.progress.cluster,
     tables,
   )
+  proof utf8.rest_is_valid(used, normalizer.partial)
   output = normalizer.finish()
   proof chars_join(marked.bytes, output.marked.bytes)
   proof lists_its_chars(output.marked)
@@ -71,6 +77,8 @@ pub fn normalize_twice(
   again: [List<u8>],
 ) -> (Text, Text) {
   proved require normalizer.is_fresh()
+  claim succeeds
+    == (is_utf8(chunks.flat_map(chunk => chunk)) and is_utf8(again.flat_map(chunk => chunk)))
   claim if succeeds and again.flat_map(chunk => chunk) == result.0.bytes {
     chars_of(result.1.bytes) == chars_of(result.0.bytes)
   }
@@ -98,11 +106,4 @@ proof fn is_a_fixed_point(chars: [Char], tables: Tables) {
 proof fn plain_text_stays(chars: [Char], tables: Tables) {
   require every c in chars { tables.expansion(c) is none }
   claim tables.decomposed(chars) == chars
-}
-
-proof fn lists_its_chars(text: Str) { claim text.char_list() == chars_of(text.bytes) }
-
-proof fn chars_join(a: [u8], b: [u8]) {
-  require is_utf8(a), is_utf8(b)
-  claim is_utf8(a + b) and chars_of(a + b) == chars_of(a) + chars_of(b)
 }

@@ -1,6 +1,7 @@
 // Tests the parts of the C interface that sheets.c doesn't reach.
 #undef NDEBUG
 #include <assert.h>
+#include <stdlib.h>
 #include <string.h>
 #include "hebrew_tables.h"
 
@@ -50,6 +51,23 @@ static void test_a_normalizer_survives_bad_utf8(void) {
   niqqud_drop_Normalizer(&made.ok);
 }
 
+static void test_a_whole_book_can_be_one_chunk(void) {
+  const char typed[] = "\u05D1\u05BC\u05B7", sorted[] = "\u05D1\u05B7\u05BC";
+  const size_t count = 1000000, size = sizeof typed - 1;
+  char *book = calloc(count * size + 1, 1), *expected = calloc(count * size + 1, 1);
+  assert(book && expected);
+  for (size_t i = 0; i < count; i++) memcpy(book + i * size, typed, size);
+  for (size_t i = 0; i < count - 1; i++) memcpy(expected + i * size, sorted, size);
+
+  niqqud_NormalizerOrBadTable made = new_hebrew_normalizer();
+  assert(made.kind == niqqud_NormalizerOrBadTable_ok);
+  expect_marked(push(&made.ok, book), expected);
+  expect_marked(niqqud_Normalizer_finish(&made.ok), sorted);
+  niqqud_drop_Normalizer(&made.ok);
+  free(book);
+  free(expected);
+}
+
 static void test_a_span_needs_boundaries(void) {
   niqqud_SpanOrBadSpan mapped = niqqud_map_span((niqqud_BoundarySlice){0}, &(niqqud_Span){.end = 1},
                                                 niqqud_Version_bare, niqqud_Version_original);
@@ -60,5 +78,6 @@ int main(void) {
   test_bad_tables_are_refused();
   test_the_callers_classes_are_copied_and_used();
   test_a_normalizer_survives_bad_utf8();
+  test_a_whole_book_can_be_one_chunk();
   test_a_span_needs_boundaries();
 }

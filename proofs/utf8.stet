@@ -1,0 +1,45 @@
+// Facts about UTF-8.
+
+part of utf8
+
+pub proof fn lists_its_chars(text: Str) { claim text.char_list() == chars_of(text.bytes) }
+
+pub proof fn chars_join(a: [u8], b: [u8]) {
+  require is_utf8(a), is_utf8(b)
+  claim is_utf8(a + b) and chars_of(a + b) == chars_of(a) + chars_of(b)
+}
+
+pub proof fn rest_is_valid(a: [u8], b: [u8]) {
+  require is_utf8(a)
+  claim is_utf8(a + b) == is_utf8(b)
+  decreases a.size
+
+  if is_utf8(a + b) and not a.is_empty() {
+    utf8_rest(a)
+    utf8_rest(a + b)
+    width = utf8_width(a[0])
+    prove (a + b)[width..] == a[width..] + b
+    rest_is_valid(a[width..], b)
+  }
+}
+
+// What follows some whole characters of a valid text begins as UTF-8 should.
+pub proof fn middle_begins(before: [u8], middle: [u8], after: [u8]) {
+  require is_utf8(before)
+  claim if is_utf8(before + middle + after) { begins_utf8(middle) }
+
+  rest_is_valid(before, middle + after)
+  could_go_on(middle, Rest { bytes: after })
+}
+
+proof fn could_go_on(bytes: [u8], rest: Rest) {
+  claim if is_utf8(bytes + rest.bytes) { begins_utf8(bytes) }
+}
+
+// Some bytes that would complete a character that's cut off.
+spec fn ending(cut: [u8]) -> [u8] {
+  lead = cut.first() else return []
+  next: u8 = if cut.size == 1 and (lead == 0xE0 or lead == 0xF0) { 0xA0 } else { 0x80 }
+  missing = utf8_width(lead) - cut.size
+  if missing == 1 { [next] } else if missing == 2 { [next, 0x80] } else { [next, 0x80, 0x80] }
+}

@@ -1,0 +1,61 @@
+// Finds the whole characters in UTF-8 that may be cut off or damaged.
+
+part proofs/utf8
+
+import ./tables { char_of }
+
+// The characters that some valid UTF-8 encodes.
+pub spec fn chars_of(bytes: [u8]) -> [Char] { utf8_chars(bytes).map(code => char_of(code)) }
+
+// What may follow some bytes. Unlike a List, it has no limit on its size.
+pub spec data Rest { bytes: List<u8> }
+
+// These bytes are valid UTF-8, or would be if more followed.
+pub spec fn begins_utf8(bytes: [u8]) -> Bool {
+  any rest: Rest { is_utf8(bytes + rest.bytes) }
+}
+
+// The bytes before `at` are valid UTF-8, and no longer stretch is.
+pub spec fn stops_being_utf8(bytes: [u8], at: Int) -> Bool {
+  0 <= at < bytes.size
+    and is_utf8(bytes[..at])
+    and every end in at + 1..bytes.size + 1 { not is_utf8(bytes[..end]) }
+}
+
+// Returns the text without a character that's cut off at its end, or none if it's damaged.
+pub fn whole_chars(bytes: [u8]) -> Str? {
+  claim (result is not none) == begins_utf8(bytes)
+  claim if result is some(text) {
+    text.bytes.is_prefix_of(bytes) and (text.size == bytes.size or not is_utf8(bytes[text.size..]))
+  }
+
+  whole = bytes.trim_partial_char()
+  prove every rest: Rest {
+    if is_utf8(bytes + rest.bytes) { is_utf8(whole) }
+  } by {
+    prove not is_continuation_byte(bytes + rest.bytes, whole.size)
+    utf8_part(bytes + rest.bytes, 0, whole.size)
+  }
+
+  spec cut = bytes[whole.size..]
+  prove is_utf8(cut + ending(cut))
+  prove if is_utf8(whole) { is_utf8(bytes + ending(cut)) } by {
+    utf8_join(whole, cut + ending(cut))
+  }
+
+  proof could_go_on(bytes, Rest { bytes: ending(cut) })
+  whole.utf8()
+}
+
+// Returns how many bytes at the start are valid UTF-8.
+pub fn valid_size(bytes: [u8]) -> Int {
+  claim is_utf8(bytes) or stops_being_utf8(bytes, result)
+
+  at = bytes.find_invalid_utf8() else return bytes.size
+  prove every end in at + 1..bytes.size + 1 { not is_utf8(bytes[..end]) } by {
+    rest_is_valid(bytes[..at], bytes[at..end])
+    if is_utf8(bytes[at..end]) { utf8_rest(bytes[at..end]) }
+  }
+
+  at
+}
