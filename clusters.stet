@@ -4,9 +4,10 @@
 part proofs/clusters
 
 import ./findings { Finding, Inspector }
-import ./offsets { Boundary, Span, advanced }
+import ./offsets { Boundary, Span, Version, advanced }
 import ./ordering { canonical, order_marks }
 import ./tables { Tables, is_accent, is_mark }
+import ./versions { ended, is_base, is_base_or_vowel, is_edge, size_of, version_of }
 
 // The next piece of the results. Join the pieces in order to get those of the whole text.
 pub data Output {
@@ -19,23 +20,29 @@ pub data Output {
 
 // How far one text has got.
 pub type Progress {
+  // All that's been read, which is only kept in proofs.
+  pub readonly chars: ProofOnly<List<Char>> = proof_only([]),
   pub readonly bytes_read: Int = 0,
   cluster_start: Boundary = Boundary {},
   // The cluster that's still open, decomposed but not yet sorted.
-  pub readonly cluster: List<Char> = [],
+  cluster: List<Char> = [],
   inspector: Inspector = Inspector.new(),
 }
-  claim @bytes_read > 0 or @bytes_read == 0 and @cluster.is_empty()
+  claim @bytes_read == size_of(@chars) and @bytes_read >= @chars.size
 
 pub fn Progress.new() -> Progress { Progress {} }
 
-// Of some decomposed characters, the first are `written` in order, and the rest are still `open`.
-// They're divided at a character that no later mark can pass.
-pub spec fn is_divided(all: [Char], written: [Char], open: [Char], tables: Tables) -> Bool {
-  all.size == written.size + open.size
-    and written == canonical(all[..written.size], tables)
-    and open == all[written.size..]
-    and (written.is_empty() or not open.is_empty() and tables.class(open[0]) == 0)
+// It has read its characters, and has written all but their last cluster.
+pub spec fn Progress.is_in_step(self, tables: Tables) -> Bool {
+  @cluster == tables.decomposed(@chars[ended(@chars, tables).size..])
+}
+
+// This piece takes each version of the text `before` to that of the longer text `after`.
+pub spec fn Output.extends_versions(self, before: [Char], after: [Char], tables: Tables) -> Bool {
+  version_of(before, :marked, tables) + @marked.char_list() == version_of(after, :marked, tables)
+    and version_of(before, :vowels, tables) + @vowels.char_list()
+      == version_of(after, :vowels, tables)
+    and version_of(before, :bare, tables) + @bare.char_list() == version_of(after, :bare, tables)
 }
 
 // Where the clusters start, in characters whose first is at this offset in the original. One starts
@@ -50,12 +57,9 @@ pub spec fn cluster_starts(chars: [Char], offset: Int, tables: Tables) -> [Int] 
 
 // Returns the clusters that this text completes.
 pub fn Progress.read(edit self, text: Str, tables: Tables) -> Output {
-  claim is_divided(
-    old @cluster + tables.decomposed(text.char_list()),
-    result.marked.char_list(),
-    @cluster,
-    tables,
-  )
+  proved require @is_in_step(tables)
+  claim @is_in_step(tables) and @chars == old @chars + text.char_list()
+  claim result.extends_versions(ended(old @chars, tables), ended(@chars, tables), tables)
   claim result.boundaries.map(each => each.original)
     == cluster_starts(text.char_list(), old @bytes_read, tables)
   claim @bytes_read == old @bytes_read + text.size
@@ -68,28 +72,16 @@ pub fn Progress.read(edit self, text: Str, tables: Tables) -> Output {
     invariant @bytes_read == old @bytes_read + text.size - _rest.size
     invariant output.boundaries.map(each => each.original)
       == cluster_starts(done, old @bytes_read, tables)
-    invariant is_divided(
-      old @cluster + tables.decomposed(done),
-      output.marked.char_list(),
-      @cluster,
-      tables,
-    )
+    invariant @is_in_step(tables) and @chars == old @chars + done
+    invariant output.extends_versions(ended(old @chars, tables), ended(@chars, tables), tables)
 
-    proof one_more_char(
-      old @cluster + tables.decomposed(done),
-      output.marked.char_list(),
-      @cluster,
-      tables.parts(c),
-      tables,
-    )
-    prove old @cluster + tables.decomposed(done + [c])
-      == old @cluster + tables.decomposed(done) + tables.parts(c)
+    proof last_cluster_joins(@chars, tables)
     spec done = done + [c]
 
     if tables.expansion(c) is some(parts) {
-      @add(parts, c.utf8_size(), tables, edit output)
+      @add(c, parts, tables, edit output)
     } else {
-      @add([c], c.utf8_size(), tables, edit output)
+      @add(c, [c], tables, edit output)
     }
   }
 
@@ -98,10 +90,12 @@ pub fn Progress.read(edit self, text: Str, tables: Tables) -> Output {
 
 // Returns the last cluster, and starts again.
 pub fn Progress.finish(edit self, tables: Tables) -> Output {
-  claim result.marked.char_list() == canonical(old @cluster, tables)
+  proved require @is_in_step(tables)
+  claim result.extends_versions(ended(old @chars, tables), old @chars, tables)
   claim result.boundaries.map(each => each.original) == [old @bytes_read]
   claim identical(self, Progress.new())
 
+  proof last_cluster_joins(@chars, tables)
   var output = Output {}
   @close_cluster(tables, edit output)
   self = Progress.new()
@@ -110,31 +104,40 @@ pub fn Progress.finish(edit self, tables: Tables) -> Output {
 
 // Adds the parts of one original character. They stay in one cluster, even if they're two letters,
 // since no offset in the original lies between them.
-fn Progress.add(
-  edit self,
-  parts: [Char],
-  original_size: Size,
-  tables: Tables,
-  edit output: Output,
-) {
-  proved require not parts.is_empty(), original_size > 0
+fn Progress.add(edit self, original: Char, parts: [Char], tables: Tables, edit output: Output) {
+  proved require @is_in_step(tables), parts == tables.parts(original)
+  claim @is_in_step(tables) and @chars == old @chars + [original]
+
+  prove ended(@chars + [original], tables)
+    == if is_edge(@chars + [original], @chars.size, tables) {
+      @chars
+    } else {
+      ended(@chars, tables)
+    }
 
   // Marks at the very start of the text are a cluster by themselves.
   if @bytes_read == 0 or not is_mark(tables.role(parts[0])) { @close_cluster(tables, edit output) }
 
   for c in parts { @inspector.inspect(c, tables.role(c), @bytes_read) }
   @cluster.extend(parts)
-  @bytes_read = advanced(@bytes_read, original_size)
+  @bytes_read = advanced(@bytes_read, original.utf8_size())
+  @chars = proof_only(@chars + [original])
 }
 
 // Writes the open cluster, if there is one, and the boundary that comes next.
 fn Progress.close_cluster(edit self, tables: Tables, edit output: Output) {
+  proved require @is_in_step(tables)
+  spec open = old @chars[ended(old @chars, tables).size..]
   claim output.marked.char_list()
-    == (old output).marked.char_list() + canonical(old @cluster, tables)
-  claim @cluster.is_empty() and @bytes_read == old @bytes_read
+    == (old output).marked.char_list() + version_of(open, :marked, tables)
+  claim output.vowels.char_list()
+    == (old output).vowels.char_list() + version_of(open, :vowels, tables)
+  claim output.bare.char_list() == (old output).bare.char_list() + version_of(open, :bare, tables)
+  claim @cluster.is_empty() and @bytes_read == old @bytes_read and @chars == old @chars
   claim output.boundaries == old output.boundaries + [@cluster_start]
   claim @cluster_start.original == @bytes_read
 
+  proof thins_out(open, tables)
   order_marks(edit @cluster, tables)
   write(edit output.marked, edit @cluster_start.marked, @cluster)
 

@@ -4,13 +4,14 @@ part proofs/niqqud
 
 must only panic explicitly
 
-import ./clusters { Output, Progress, cluster_starts, is_divided }
+import ./clusters { Output, Progress, cluster_starts }
 import ./offsets { advanced }
 import ./ordering { canonical }
 import ./tables { BadTable, CodeRange, Decomposition, Tables, are_valid }
 import ./utf8 {
   begins_utf8, chars_join, chars_of, lists_its_chars, stops_being_utf8, valid_size, whole_chars,
 }
+import ./versions { ended, version_of }
 
 // The character that starts at this offset in the original is malformed or cut off.
 pub data BadUtf8 { offset: Int }
@@ -21,6 +22,7 @@ pub type Normalizer {
   partial: List<u8> = [],  // The start of a character that the last chunk cut in two.
   progress: Progress = Progress.new(),
 }
+  claim @progress.is_in_step(@tables)
 
 // It's ready for the start of a text.
 spec fn Normalizer.is_fresh(self) -> Bool { identical(self, Normalizer { tables: @tables }) }
@@ -50,17 +52,15 @@ export fn Normalizer.push(edit self, chunk: [u8]) -> Output fails BadUtf8 {
   // A refusal says where the text stops being valid.
   claim if fails BadUtf8 { offset } { stops_being_utf8(all, offset - old @progress.bytes_read) }
 
-  // The whole characters are decomposed and written in order, apart from the open cluster.
+  // It reads the whole characters, and writes each version of the clusters that they end.
+  spec before = old @progress.chars
   claim if succeeds {
     used = all[..all.size - @partial.size]
-    used + @partial == all
-      and is_utf8(used)
-      and is_divided(
-        old @progress.cluster + @tables.decomposed(chars_of(used)),
-        result.marked.char_list(),
-        @progress.cluster,
-        @tables,
-      )
+    used + @partial == all and is_utf8(used) and @progress.chars == before + chars_of(used)
+  }
+
+  claim if succeeds {
+    result.extends_versions(ended(before, @tables), ended(@progress.chars, @tables), @tables)
   }
 
   // Its boundaries lie at the starts of the original's clusters, and nowhere else.
@@ -87,7 +87,7 @@ export fn Normalizer.finish(edit self) -> Output fails BadUtf8 {
   claim if fails BadUtf8 { offset } { offset == old @progress.bytes_read }
   claim if fails { identical(self, old self) }
   claim if succeeds {
-    result.marked.char_list() == canonical(old @progress.cluster, old @tables)
+    result.extends_versions(ended(old @progress.chars, @tables), old @progress.chars, @tables)
   }
 
   claim if succeeds {

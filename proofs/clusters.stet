@@ -2,39 +2,36 @@
 
 part of clusters
 
-// Writing the open cluster completes the canonical order of everything.
-pub proof fn closing_completes(all: [Char], written: [Char], open: [Char], tables: Tables) {
-  require is_divided(all, written, open, tables)
-  claim written + canonical(open, tables) == canonical(all, tables)
+// Each version can be made from the one before it.
+proof fn thins_out(original: [Char], tables: Tables) {
+  spec marked = version_of(original, :marked, tables)
+  spec vowels = version_of(original, :vowels, tables)
+  claim vowels == canonical(marked.filter(c => not is_accent(tables.role(c))), tables)
+  claim version_of(original, :bare, tables) == vowels.filter(c => not is_mark(tables.role(c)))
 
-  ordering.splits(all[..written.size], open, tables)
+  parts = tables.decomposed(original)
+  ordering.sorts_again(parts, c => is_base_or_vowel(c, tables), tables)
+  ordering.class_zero_is_unsorted(
+    parts.filter(c => is_base_or_vowel(c, tables)),
+    c => is_base(c, tables),
+    tables,
+  )
+  bases_are_kept(parts, tables)
+  filter_same(marked, c => not is_accent(tables.role(c)), c => is_base_or_vowel(c, tables))
+  filter_same(vowels, c => not is_mark(tables.role(c)), c => is_base(c, tables))
 }
 
-proof fn one_more_char(all: [Char], written: [Char], open: [Char], parts: [Char], tables: Tables) {
-  require is_divided(all, written, open, tables), not parts.is_empty()
-  claim is_divided(all + parts, written, open + parts, tables)
-  claim if open.is_empty() or tables.class(parts[0]) == 0 {
-    is_divided(all + parts, written + canonical(open, tables), parts, tables)
+proof fn bases_are_kept(parts: [Char], tables: Tables) {
+  claim parts.filter(c => is_base_or_vowel(c, tables)).filter(c => is_base(c, tables))
+    == parts.filter(c => is_base(c, tables))
+}
+
+proof fn last_cluster_joins(original: [Char], tables: Tables) {
+  spec before = ended(original, tables)
+  claim every version: Version {
+    version_of(original, version, tables)
+      == version_of(before, version, tables) + version_of(original[before.size..], version, tables)
+  } by {
+    versions.splits_at_edge(original, before.size, version, tables)
   }
-
-  closing_completes(all, written, open, tables)
-}
-
-// Going on from the open cluster is the same as reading everything at once.
-pub proof fn divides_again(
-  all: [Char],
-  written: [Char],
-  open: [Char],
-  more: [Char],
-  more_written: [Char],
-  still_open: [Char],
-  tables: Tables,
-) {
-  require is_divided(all, written, open, tables)
-  require is_divided(open + more, more_written, still_open, tables)
-  claim is_divided(all + more, written + more_written, still_open, tables)
-
-  first = all[..written.size]
-  second = (open + more)[..more_written.size]
-  ordering.splits(first, second, tables)
 }

@@ -3,89 +3,79 @@
 
 part of niqqud
 
-// However a text is cut, its fully marked version is its decomposition in the canonical order. So
-// the lemmas in proofs/ordering.stet hold of it.
-pub fn marked_version(edit normalizer: Normalizer, chunks: [List<u8>]) -> Text {
+spec fn joined(chunks: [List<u8>]) -> [u8] { chunks.flat_map(chunk => chunk) }
+
+// However a text is cut, it's accepted if it's UTF-8, and its three versions are the ones that
+// versions.stet describes. So the lemmas in proofs/ordering.stet hold of them.
+pub fn normalize_chunks(edit normalizer: Normalizer, chunks: [List<u8>]) -> Output {
   proved require normalizer.is_fresh()
   spec tables = old normalizer.tables
+  spec original = chars_of(joined(chunks))
   claim identical(normalizer.tables, tables)
-  claim succeeds == is_utf8(chunks.flat_map(chunk => chunk))
+  claim succeeds == is_utf8(joined(chunks))
   claim if succeeds { normalizer.is_fresh() }
   claim if succeeds {
-    chars_of(result.bytes)
-      == canonical(tables.decomposed(chars_of(chunks.flat_map(chunk => chunk))), tables)
+    result.marked.char_list() == version_of(original, :marked, tables)
+      and result.vowels.char_list() == version_of(original, :vowels, tables)
+      and result.bare.char_list() == version_of(original, :bare, tables)
   }
 
-  var marked = ""
+  var whole = Output {}
   spec var used = List<u8>()
   for at, chunk in chunks {
     invariant identical(normalizer.tables, tables)
     invariant normalizer.partial.is_empty() or not is_utf8(normalizer.partial)
-    invariant is_utf8(used) and used + normalizer.partial == chunks[..at].flat_map(each => each)
-    invariant is_divided(
-      tables.decomposed(chars_of(used)),
-      chars_of(marked.bytes),
-      normalizer.progress.cluster,
-      tables,
-    )
+    invariant is_utf8(used) and used + normalizer.partial == joined(chunks[..at])
+    invariant normalizer.progress.chars == chars_of(used)
+    invariant whole.extends_versions([], ended(normalizer.progress.chars, tables), tables)
 
     spec all = normalizer.partial + chunk
-    spec open = normalizer.progress.cluster
     prove chunks == chunks[..at] + [chunk] + chunks[at + 1..]
-    prove chunks.flat_map(each => each) == used + all + chunks[at + 1..].flat_map(each => each)
-    proof utf8.middle_begins(used, all, chunks[at + 1..].flat_map(each => each))
-    output = normalizer.push(chunk)
+    prove joined(chunks) == used + all + joined(chunks[at + 1..])
+    proof utf8.middle_begins(used, all, joined(chunks[at + 1..]))
+    append(edit whole, normalizer.push(chunk))
     spec more = all[..all.size - normalizer.partial.size]
     proof chars_join(used, more)
-    proof chars_join(marked.bytes, output.marked.bytes)
-    proof lists_its_chars(output.marked)
-    prove tables.decomposed(chars_of(used + more))
-      == tables.decomposed(chars_of(used)) + tables.decomposed(chars_of(more))
-    proof clusters.divides_again(
-      tables.decomposed(chars_of(used)),
-      chars_of(marked.bytes),
-      open,
-      tables.decomposed(chars_of(more)),
-      output.marked.char_list(),
-      normalizer.progress.cluster,
-      tables,
-    )
     prove chunks[..at + 1] == chunks[..at] + [chunk]
     prove used + more + normalizer.partial == used + all
     spec used = used + more
-    marked += output.marked
   }
 
-  proof clusters.closing_completes(
-    tables.decomposed(chars_of(used)),
-    chars_of(marked.bytes),
-    normalizer.progress.cluster,
-    tables,
-  )
+  prove used + normalizer.partial == joined(chunks)
   proof utf8.rest_is_valid(used, normalizer.partial)
-  output = normalizer.finish()
-  proof chars_join(marked.bytes, output.marked.bytes)
-  proof lists_its_chars(output.marked)
-  prove used == chunks.flat_map(chunk => chunk)
-  marked + output.marked
+  append(edit whole, normalizer.finish())
+  prove used == joined(chunks)
+  whole
 }
 
-// Normalizing the fully marked version again changes nothing, however either text is cut.
+fn append(edit whole: Output, next: Output) {
+  claim whole.marked.char_list() == (old whole).marked.char_list() + next.marked.char_list()
+  claim whole.vowels.char_list() == (old whole).vowels.char_list() + next.vowels.char_list()
+  claim whole.bare.char_list() == (old whole).bare.char_list() + next.bare.char_list()
+
+  whole.marked += next.marked
+  whole.vowels += next.vowels
+  whole.bare += next.bare
+  whole.boundaries += next.boundaries
+  whole.findings += next.findings
+}
+
+// The fully marked version is always accepted again, and comes out the same, however either text
+// is cut.
 pub fn normalize_twice(
   edit normalizer: Normalizer,
   chunks: [List<u8>],
   again: [List<u8>],
 ) -> (Text, Text) {
   proved require normalizer.is_fresh()
-  claim succeeds
-    == (is_utf8(chunks.flat_map(chunk => chunk)) and is_utf8(again.flat_map(chunk => chunk)))
-  claim if succeeds and again.flat_map(chunk => chunk) == result.0.bytes {
-    chars_of(result.1.bytes) == chars_of(result.0.bytes)
-  }
+  claim succeeds == (is_utf8(joined(chunks)) and is_utf8(joined(again)))
+  claim if succeeds and joined(again) == result.0.bytes { result.1 == result.0 }
 
-  proof is_a_fixed_point(chars_of(chunks.flat_map(chunk => chunk)), normalizer.tables)
-  once = marked_version(edit normalizer, chunks)
-  twice = marked_version(edit normalizer, again)
+  proof is_a_fixed_point(chars_of(joined(chunks)), normalizer.tables)
+  once = normalize_chunks(edit normalizer, chunks).marked
+  twice = normalize_chunks(edit normalizer, again).marked
+  proof lists_its_chars(once)
+  proof utf8_back(once.bytes, twice.bytes)
   (once, twice)
 }
 

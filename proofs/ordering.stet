@@ -169,3 +169,86 @@ pub proof fn classes_keep_order(chars: [Char], class: u8, tables: Tables) {
     if tables.class(last) == class { filter_none(earlier[at..], c => tables.class(c) == class) }
   }
 }
+
+// It makes no difference in which order two neighboring marks of different classes were typed.
+pub proof fn neighbors_swap(before: [Char], a: Char, b: Char, after: [Char], tables: Tables) {
+  require tables.class(a) > tables.class(b) > 0
+  claim canonical(before + [a, b] + after, tables) == canonical(before + [b, a] + after, tables)
+
+  sorted = canonical(before, tables)
+  high = landing(sorted, a, tables)
+  low = landing(sorted, b, tables)
+  prove low <= high
+  with_a = sorted[..high] + [a] + sorted[high..]
+  with_b = sorted[..low] + [b] + sorted[low..]
+  prove canonical(before + [a], tables) == with_a
+  prove canonical(before + [b], tables) == with_b
+  prove landing(with_a, b, tables) == low
+  prove landing(with_b, a, tables) == high + 1
+  prove canonical(before + [a] + [b], tables) == with_a[..low] + [b] + with_a[low..]
+  prove canonical(before + [b] + [a], tables) == with_b[..high + 1] + [a] + with_b[high + 1..]
+  goes_on_alike(before + [a] + [b], before + [b] + [a], after, tables)
+}
+
+proof fn goes_on_alike(a: [Char], b: [Char], more: [Char], tables: Tables) {
+  require canonical(a, tables) == canonical(b, tables)
+  claim canonical(a + more, tables) == canonical(b + more, tables)
+  decreases more.size
+
+  if not more.is_empty() { goes_on_alike(a, b, more[..more.size - 1], tables) }
+}
+
+proof fn moves_back(before: [Char], c: Char, passed: [Char], tables: Tables) {
+  require every each in passed { tables.class(each) > tables.class(c) > 0 }
+  claim canonical(before + [c] + passed, tables) == canonical(before + passed + [c], tables)
+  decreases passed.size
+
+  if passed.last() is some(last) {
+    rest = passed[..passed.size - 1]
+    moves_back(before, c, rest, tables)
+    goes_on_alike(before + [c] + rest, before + rest + [c], [last], tables)
+    neighbors_swap(before + rest, last, c, [], tables)
+    prove before + [c] + passed == before + [c] + rest + [last]
+    prove before + passed + [c] == before + rest + [last, c] + []
+    prove before + rest + [c] + [last] == before + rest + [c, last] + []
+  }
+}
+
+// If some characters are to be dropped and the rest sorted, sorting them first does no harm.
+pub proof fn sorts_again(chars: [Char], keep: fn(Char) -> Bool, tables: Tables) {
+  claim canonical(canonical(chars, tables).filter(keep), tables)
+    == canonical(chars.filter(keep), tables)
+  decreases chars.size
+
+  if chars.last() is some(last) {
+    rest = chars[..chars.size - 1]
+    sorts_again(rest, keep, tables)
+    earlier = canonical(rest, tables)
+    at = landing(earlier, last, tables)
+    before = earlier[..at].filter(keep)
+    passed = earlier[at..].filter(keep)
+    prove earlier == earlier[..at] + earlier[at..]
+    prove earlier.filter(keep) == before + passed
+    prove chars == rest + [last]
+    if keep(last) {
+      prove canonical(chars, tables).filter(keep) == before + [last] + passed
+      moves_back(before, last, passed, tables)
+      goes_on_alike(before + passed, rest.filter(keep), [last], tables)
+    } else {
+      prove canonical(chars, tables).filter(keep) == before + passed
+    }
+  }
+}
+
+// If only characters of class 0 are kept, it makes no difference whether the rest were sorted.
+pub proof fn class_zero_is_unsorted(chars: [Char], keep: fn(Char) -> Bool, tables: Tables) {
+  require every c: Char {
+    if keep(c) { tables.class(c) == 0 }
+  }
+
+  claim canonical(chars, tables).filter(keep) == chars.filter(keep)
+
+  sorts_again(chars, keep, tables)
+  ordered_text_stays(chars.filter(keep), tables)
+  ordered_text_stays(canonical(chars, tables).filter(keep), tables)
+}
