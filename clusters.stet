@@ -7,7 +7,10 @@ import ./findings { Finding, Inspector }
 import ./offsets { Boundary, Span, Version, advanced }
 import ./ordering { canonical, order_marks }
 import ./tables { Tables, is_accent, is_mark }
-import ./versions { ended, is_base, is_base_or_vowel, is_edge, size_of, version_of }
+import ./versions {
+  cluster_starts, comes_after, lie_at, ended, is_base, is_base_or_vowel, is_edge, size_of,
+  version_of,
+}
 
 // The next piece of the results. Join the pieces in order to get those of the whole text.
 pub data Output {
@@ -35,6 +38,7 @@ pub fn Progress.new() -> Progress { Progress {} }
 // It has read its characters, and has written all but their last cluster.
 pub spec fn Progress.is_in_step(self, tables: Tables) -> Bool {
   @cluster == tables.decomposed(@chars[ended(@chars, tables).size..])
+    and comes_after(@cluster_start, ended(@chars, tables), tables)
 }
 
 // This piece takes each version of the text `before` to that of the longer text `after`.
@@ -45,44 +49,45 @@ pub spec fn Output.extends_versions(self, before: [Char], after: [Char], tables:
     and version_of(before, :bare, tables) + @bare.char_list() == version_of(after, :bare, tables)
 }
 
-// Where the clusters start, in characters whose first is at this offset in the original. One starts
-// at each character that doesn't begin with a mark, and at the start of the whole text.
-pub spec fn cluster_starts(chars: [Char], offset: Int, tables: Tables) -> [Int] {
-  last = chars.last() else return []
-  earlier = chars[..chars.size - 1]
-  at = offset + earlier.sum(c => c.utf8_size())
-  starts_here = at == 0 or not is_mark(tables.role(tables.parts(last)[0]))
-  cluster_starts(earlier, offset, tables) + if starts_here { [at] } else { [] }
-}
-
 // Returns the clusters that this text completes.
 pub fn Progress.read(edit self, text: Str, tables: Tables) -> Output {
   proved require @is_in_step(tables)
   claim @is_in_step(tables) and @chars == old @chars + text.char_list()
-  claim result.extends_versions(ended(old @chars, tables), ended(@chars, tables), tables)
-  claim result.boundaries.map(each => each.original)
-    == cluster_starts(text.char_list(), old @bytes_read, tables)
   claim @bytes_read == old @bytes_read + text.size
+  claim result.extends_versions(ended(old @chars, tables), ended(@chars, tables), tables)
+  claim lie_at(result.boundaries, cluster_starts(@chars, (old @chars).size, tables), @chars, tables)
 
   var output = Output {}
-  spec var done = List<Char>()
   for c in text.chars {
-    invariant text.char_list() == done + _rest.char_list()
-    invariant @bytes_read == old @bytes_read + done.sum(each => each.utf8_size())
+    invariant @is_in_step(tables) and @chars + _rest.char_list() == old @chars + text.char_list()
     invariant @bytes_read == old @bytes_read + text.size - _rest.size
-    invariant output.boundaries.map(each => each.original)
-      == cluster_starts(done, old @bytes_read, tables)
-    invariant @is_in_step(tables) and @chars == old @chars + done
+    invariant (old @chars).is_prefix_of(@chars)
     invariant output.extends_versions(ended(old @chars, tables), ended(@chars, tables), tables)
+    invariant lie_at(
+      output.boundaries,
+      cluster_starts(@chars, (old @chars).size, tables),
+      @chars,
+      tables,
+    )
 
     proof last_cluster_joins(@chars, tables)
-    spec done = done + [c]
-
+    spec before = @chars
+    spec emitted = output.boundaries
     if tables.expansion(c) is some(parts) {
       @add(c, parts, tables, edit output)
     } else {
       @add(c, [c], tables, edit output)
     }
+
+    proof versions.boundaries_join(
+      emitted,
+      output.boundaries[emitted.size..],
+      (old @chars).size,
+      before,
+      @chars,
+      tables,
+    )
+    prove output.boundaries == emitted + output.boundaries[emitted.size..]
   }
 
   output
@@ -92,7 +97,7 @@ pub fn Progress.read(edit self, text: Str, tables: Tables) -> Output {
 pub fn Progress.finish(edit self, tables: Tables) -> Output {
   proved require @is_in_step(tables)
   claim result.extends_versions(ended(old @chars, tables), old @chars, tables)
-  claim result.boundaries.map(each => each.original) == [old @bytes_read]
+  claim lie_at(result.boundaries, [(old @chars).size], old @chars, tables)
   claim identical(self, Progress.new())
 
   proof last_cluster_joins(@chars, tables)
@@ -107,6 +112,20 @@ pub fn Progress.finish(edit self, tables: Tables) -> Output {
 fn Progress.add(edit self, original: Char, parts: [Char], tables: Tables, edit output: Output) {
   proved require @is_in_step(tables), parts == tables.parts(original)
   claim @is_in_step(tables) and @chars == old @chars + [original]
+  claim if is_edge(@chars, (old @chars).size, tables) {
+    ended(@chars, tables) == old @chars
+      and output.has_written(old output, old @chars[ended(old @chars, tables).size..], tables)
+  } else {
+    ended(@chars, tables) == ended(old @chars, tables) and identical(output, old output)
+  }
+
+  claim (old output).boundaries.is_prefix_of(output.boundaries)
+  claim lie_at(
+    output.boundaries[(old output).boundaries.size..],
+    cluster_starts(@chars, (old @chars).size, tables),
+    @chars,
+    tables,
+  )
 
   prove ended(@chars + [original], tables)
     == if is_edge(@chars + [original], @chars.size, tables) {
@@ -128,16 +147,16 @@ fn Progress.add(edit self, original: Char, parts: [Char], tables: Tables, edit o
 fn Progress.close_cluster(edit self, tables: Tables, edit output: Output) {
   proved require @is_in_step(tables)
   spec open = old @chars[ended(old @chars, tables).size..]
-  claim output.marked.char_list()
-    == (old output).marked.char_list() + version_of(open, :marked, tables)
-  claim output.vowels.char_list()
-    == (old output).vowels.char_list() + version_of(open, :vowels, tables)
-  claim output.bare.char_list() == (old output).bare.char_list() + version_of(open, :bare, tables)
+  claim output.has_written(old output, open, tables)
   claim @cluster.is_empty() and @bytes_read == old @bytes_read and @chars == old @chars
   claim output.boundaries == old output.boundaries + [@cluster_start]
-  claim @cluster_start.original == @bytes_read
+  claim comes_after(@cluster_start, @chars, tables)
 
   proof thins_out(open, tables)
+  proof versions.sizes_add(@chars, ended(@chars, tables).size, :marked, tables)
+  proof versions.sizes_add(@chars, ended(@chars, tables).size, :vowels, tables)
+  proof versions.sizes_add(@chars, ended(@chars, tables).size, :bare, tables)
+  prove @chars[..ended(@chars, tables).size] == ended(@chars, tables)
   order_marks(edit @cluster, tables)
   write(edit output.marked, edit @cluster_start.marked, @cluster)
 
@@ -158,8 +177,15 @@ fn Progress.close_cluster(edit self, tables: Tables, edit output: Output) {
 // Appends to a piece of one version, and moves that version's offset along.
 fn write(edit text: Text, edit offset: Int, chars: [Char]) {
   claim text.char_list() == (old text).char_list() + chars
+  claim offset == old offset + size_of(chars)
 
   size_before = text.size
-  for c in chars { text.push_char(c) }
+  for at, c in chars {
+    invariant text.size == size_before + size_of(chars[..at])
+    invariant text.char_list() == (old text).char_list() + chars[..at]
+
+    text.push_char(c)
+  }
+
   offset = advanced(offset, text.size - size_before)
 }

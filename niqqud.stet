@@ -4,14 +4,14 @@ part proofs/niqqud
 
 must only panic explicitly
 
-import ./clusters { Output, Progress, cluster_starts }
+import ./clusters { Output, Progress }
 import ./offsets { advanced }
 import ./ordering { canonical }
 import ./tables { BadTable, CodeRange, Decomposition, Tables, are_valid }
 import ./utf8 {
   begins_utf8, chars_join, chars_of, lists_its_chars, stops_being_utf8, valid_size, whole_chars,
 }
-import ./versions { ended, version_of }
+import ./versions { cluster_starts, edges, ended, lie_at, version_of }
 
 // The character that starts at this offset in the original is malformed or cut off.
 pub data BadUtf8 { offset: Int }
@@ -56,19 +56,24 @@ export fn Normalizer.push(edit self, chunk: [u8]) -> Output fails BadUtf8 {
   spec before = old @progress.chars
   claim if succeeds {
     used = all[..all.size - @partial.size]
-    used + @partial == all and is_utf8(used) and @progress.chars == before + chars_of(used)
+    used + @partial == all
+      and is_utf8(used)
+      and @progress.chars == before + chars_of(used)
+      and @progress.bytes_read == old @progress.bytes_read + used.size
   }
 
   claim if succeeds {
     result.extends_versions(ended(before, @tables), ended(@progress.chars, @tables), @tables)
   }
 
-  // Its boundaries lie at the starts of the original's clusters, and nowhere else.
+  // It emits a boundary for each cluster that they start, which is right in all four texts.
   claim if succeeds {
-    used = all[..all.size - @partial.size]
-    @progress.bytes_read == old @progress.bytes_read + used.size
-      and result.boundaries.map(each => each.original)
-        == cluster_starts(chars_of(used), old @progress.bytes_read, @tables)
+    lie_at(
+      result.boundaries,
+      cluster_starts(@progress.chars, before.size, @tables),
+      @progress.chars,
+      @tables,
+    )
   }
 
   bytes = concat([@partial, chunk])
@@ -91,7 +96,7 @@ export fn Normalizer.finish(edit self) -> Output fails BadUtf8 {
   }
 
   claim if succeeds {
-    result.boundaries.map(each => each.original) == [old @progress.bytes_read]
+    lie_at(result.boundaries, [(old @progress.chars).size], old @progress.chars, @tables)
   }
 
   claim if succeeds { @is_fresh() }

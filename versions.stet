@@ -1,8 +1,9 @@
-// Says what the versions of a whole text are, with no thought of chunks. Only claims use this.
+// Says what a whole text's versions and boundaries are, with no thought of chunks. Only claims use
+// this.
 
 part proofs/versions
 
-import ./offsets { Version }
+import ./offsets { Boundary, Version }
 import ./ordering { canonical }
 import ./tables { Tables }
 
@@ -40,6 +41,42 @@ pub spec fn ended(original: [Char], tables: Tables) -> [Char] {
   if original.is_empty() { return [] }
   earlier = original[..original.size - 1]
   if is_edge(original, earlier.size, tables) { earlier } else { ended(earlier, tables) }
+}
+
+// Where clusters start, from the character at `from` on, as indexes of characters.
+pub spec fn cluster_starts(original: [Char], from: Int, tables: Tables) -> [Int] {
+  claim every at in result { from <= at < original.size and is_edge(original, at, tables) }
+
+  if original.is_empty() or original.size <= from { return [] }
+  last = original.size - 1
+  cluster_starts(original[..last], from, tables)
+    + if is_edge(original, last, tables) { [last] } else { [] }
+}
+
+// All of a text's edges, in order.
+pub spec fn edges(original: [Char], tables: Tables) -> [Int] {
+  cluster_starts(original, 0, tables) + [original.size]
+}
+
+// The boundaries lie at these places. In every version, each comes just after what the text before
+// its place has become.
+pub spec fn lie_at(
+  boundaries: [Boundary],
+  places: [Int],
+  original: [Char],
+  tables: Tables,
+) -> Bool {
+  boundaries.size == places.size and every i, at in places {
+    0 <= at <= original.size and comes_after(boundaries[i], original[..at], tables)
+  }
+}
+
+pub spec fn comes_after(boundary: Boundary, before: [Char], tables: Tables) -> Bool {
+  opaque
+  boundary.original == size_of(before)
+    and boundary.marked == size_of(version_of(before, :marked, tables))
+    and boundary.vowels == size_of(version_of(before, :vowels, tables))
+    and boundary.bare == size_of(version_of(before, :bare, tables))
 }
 
 pub spec fn size_of(chars: [Char]) -> Int { chars.sum(c => c.utf8_size()) }

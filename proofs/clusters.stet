@@ -2,6 +2,13 @@
 
 part of clusters
 
+// It's `earlier` with each version of these characters added.
+spec fn Output.has_written(self, earlier: Output, chars: [Char], tables: Tables) -> Bool {
+  @marked.char_list() == earlier.marked.char_list() + version_of(chars, :marked, tables)
+    and @vowels.char_list() == earlier.vowels.char_list() + version_of(chars, :vowels, tables)
+    and @bare.char_list() == earlier.bare.char_list() + version_of(chars, :bare, tables)
+}
+
 // Each version can be made from the one before it.
 proof fn thins_out(original: [Char], tables: Tables) {
   spec marked = version_of(original, :marked, tables)

@@ -5,8 +5,8 @@ part of niqqud
 
 spec fn joined(chunks: [List<u8>]) -> [u8] { chunks.flat_map(chunk => chunk) }
 
-// However a text is cut, it's accepted if it's UTF-8, and its three versions are the ones that
-// versions.stet describes. So the lemmas in proofs/ordering.stet hold of them.
+// However a text is cut, it's accepted if it's UTF-8, and its versions and boundaries are the
+// ones that versions.stet describes. So the lemmas in proofs/ordering.stet hold of them.
 pub fn normalize_chunks(edit normalizer: Normalizer, chunks: [List<u8>]) -> Output {
   proved require normalizer.is_fresh()
   spec tables = old normalizer.tables
@@ -20,6 +20,10 @@ pub fn normalize_chunks(edit normalizer: Normalizer, chunks: [List<u8>]) -> Outp
       and result.bare.char_list() == version_of(original, :bare, tables)
   }
 
+  claim if succeeds {
+    lie_at(result.boundaries, edges(original, tables), original, tables)
+  }
+
   var whole = Output {}
   spec var used = List<u8>()
   for at, chunk in chunks {
@@ -28,12 +32,28 @@ pub fn normalize_chunks(edit normalizer: Normalizer, chunks: [List<u8>]) -> Outp
     invariant is_utf8(used) and used + normalizer.partial == joined(chunks[..at])
     invariant normalizer.progress.chars == chars_of(used)
     invariant whole.extends_versions([], ended(normalizer.progress.chars, tables), tables)
+    invariant lie_at(
+      whole.boundaries,
+      cluster_starts(normalizer.progress.chars, 0, tables),
+      normalizer.progress.chars,
+      tables,
+    )
 
     spec all = normalizer.partial + chunk
     prove chunks == chunks[..at] + [chunk] + chunks[at + 1..]
     prove joined(chunks) == used + all + joined(chunks[at + 1..])
     proof utf8.middle_begins(used, all, joined(chunks[at + 1..]))
-    append(edit whole, normalizer.push(chunk))
+    spec before = normalizer.progress.chars
+    output = normalizer.push(chunk)
+    proof versions.boundaries_join(
+      whole.boundaries,
+      output.boundaries,
+      0,
+      before,
+      normalizer.progress.chars,
+      tables,
+    )
+    append(edit whole, output)
     spec more = all[..all.size - normalizer.partial.size]
     proof chars_join(used, more)
     prove chunks[..at + 1] == chunks[..at] + [chunk]
@@ -52,6 +72,7 @@ fn append(edit whole: Output, next: Output) {
   claim whole.marked.char_list() == (old whole).marked.char_list() + next.marked.char_list()
   claim whole.vowels.char_list() == (old whole).vowels.char_list() + next.vowels.char_list()
   claim whole.bare.char_list() == (old whole).bare.char_list() + next.bare.char_list()
+  claim whole.boundaries == (old whole).boundaries + next.boundaries
 
   whole.marked += next.marked
   whole.vowels += next.vowels

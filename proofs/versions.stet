@@ -25,3 +25,43 @@ pub proof fn splits_at_edge(original: [Char], at: Int, version: Version, tables:
     tables,
   )
 }
+
+pub proof fn sizes_add(original: [Char], at: Int, version: Version, tables: Tables) {
+  require is_edge(original, at, tables)
+  claim size_of(version_of(original, version, tables))
+    == size_of(version_of(original[..at], version, tables))
+      + size_of(version_of(original[at..], version, tables))
+
+  splits_at_edge(original, at, version, tables)
+}
+
+// The boundaries of one stretch of a text, and then of the next, are those of both.
+pub proof fn boundaries_join(
+  first: [Boundary],
+  second: [Boundary],
+  from: Int,
+  before: [Char],
+  after: [Char],
+  tables: Tables,
+) {
+  require before.is_prefix_of(after), from <= before.size
+  require lie_at(first, cluster_starts(before, from, tables), before, tables)
+  require lie_at(second, cluster_starts(after, before.size, tables), after, tables)
+  claim lie_at(first + second, cluster_starts(after, from, tables), after, tables)
+
+  starts_join(from, before, after, tables)
+  prove every at in 0..before.size + 1 { after[..at] == before[..at] }
+}
+
+proof fn starts_join(from: Int, before: [Char], after: [Char], tables: Tables) {
+  require before.is_prefix_of(after), from <= before.size
+  claim cluster_starts(after, from, tables)
+    == cluster_starts(before, from, tables) + cluster_starts(after, before.size, tables)
+  decreases after.size
+
+  if after.size > before.size {
+    starts_join(from, before, after[..after.size - 1], tables)
+  } else {
+    prove after == before
+  }
+}

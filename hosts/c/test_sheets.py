@@ -144,6 +144,13 @@ class LargeSheets(unittest.TestCase):
         expected = BET + PATAH * count + DAGESH * count + ETNAHTA * count
         self.assertTrue(sheets(sheet, "print", "marked") == (0, expected))
 
+    def test_a_match_after_a_long_cluster(self):
+        cluster = BET + (ETNAHTA + PATAH) * 100_000
+        start = len(cluster.encode())
+        expected = f"{start}-{start + 12} {SHALOM_COMBINED}\n"
+        for version in ["marked", "vowels", "bare"]:
+            self.assertEqual(sheets(cluster + SHALOM_COMBINED + " ", "find", version, SHALOM), (0, expected))
+
 
 if __name__ == "__main__":
     unittest.main()
