@@ -7,9 +7,9 @@ import ./findings { Finding, Inspector }
 import ./offsets { Boundary, Span, Version, advanced }
 import ./ordering { canonical, order_marks }
 import ./tables { Tables, is_accent, is_mark }
+import ./utf8 { size_of }
 import ./versions {
-  cluster_starts, comes_after, lie_at, ended, is_base, is_base_or_vowel, is_edge, size_of,
-  version_of,
+  cluster_starts, comes_after, lie_at, ended, is_base, is_base_or_vowel, is_edge, version_of,
 }
 
 // The next piece of the results. Join the pieces in order to get those of the whole text.

@@ -1,17 +1,18 @@
 // Puts the combining marks of streaming text in a consistent order.
 
-part proofs/niqqud
+part proofs/niqqud, proofs/highlighting
 
 must only panic explicitly
 
 import ./clusters { Output, Progress }
-import ./offsets { advanced }
+import ./offsets { Boundary, Span, Version, advanced, map_span }
 import ./ordering { canonical }
 import ./tables { BadTable, CodeRange, Decomposition, Tables, are_valid }
 import ./utf8 {
-  begins_utf8, chars_join, chars_of, lists_its_chars, stops_being_utf8, valid_size, whole_chars,
+  begins_utf8, chars_join, chars_of, lists_its_chars, size_of, stops_being_utf8, valid_size,
+  whole_chars,
 }
-import ./versions { cluster_starts, edges, ended, lie_at, version_of }
+import ./versions { cluster_starts, comes_after, edges, ended, is_edge, lie_at, version_of }
 
 // The character that starts at this offset in the original is malformed or cut off.
 pub data BadUtf8 { offset: Int }

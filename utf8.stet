@@ -7,6 +7,9 @@ import ./tables { char_of }
 // The characters that some valid UTF-8 encodes.
 pub spec fn chars_of(bytes: [u8]) -> [Char] { utf8_chars(bytes).map(code => char_of(code)) }
 
+// How many bytes they take.
+pub spec fn size_of(chars: [Char]) -> Int { chars.sum(c => c.utf8_size()) }
+
 // What may follow some bytes. Unlike a List, it has no limit on its size.
 pub spec data Rest { bytes: List<u8> }
 

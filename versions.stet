@@ -6,6 +6,7 @@ part proofs/versions
 import ./offsets { Boundary, Version }
 import ./ordering { canonical }
 import ./tables { Tables }
+import ./utf8 { size_of }
 
 pub spec fn version_of(original: [Char], version: Version, tables: Tables) -> [Char] {
   parts = tables.decomposed(original)
@@ -78,5 +79,3 @@ pub spec fn comes_after(boundary: Boundary, before: [Char], tables: Tables) -> B
     and boundary.vowels == size_of(version_of(before, :vowels, tables))
     and boundary.bare == size_of(version_of(before, :bare, tables))
 }
-
-pub spec fn size_of(chars: [Char]) -> Int { chars.sum(c => c.utf8_size()) }

@@ -23,6 +23,36 @@ pub proof fn rest_is_valid(a: [u8], b: [u8]) {
   }
 }
 
+// If a text's characters are `first` and then `second`, its bytes part at the size of `first`.
+pub proof fn cuts_after(bytes: [u8], first: [Char], second: [Char]) {
+  require is_utf8(bytes), chars_of(bytes) == first + second
+
+  spec at = size_of(first)
+  claim 0 <= at <= bytes.size
+    and is_utf8(bytes[..at])
+    and is_utf8(bytes[at..])
+    and chars_of(bytes[..at]) == first
+    and chars_of(bytes[at..]) == second
+
+  decreases first.size
+
+  if not first.is_empty() {
+    utf8_rest(bytes)
+    width = utf8_width(bytes[0])
+    prove is_utf8(bytes[..width])
+    chars_join(bytes[..width], bytes[width..])
+    prove bytes == bytes[..width] + bytes[width..]
+    prove chars_of(bytes[..width]).size == 1
+    prove chars_of(bytes[..width]) == [first[0]]
+    prove first[0].utf8_size() == width
+    cuts_after(bytes[width..], first[1..], second)
+    prove at == width + size_of(first[1..])
+    chars_join(bytes[..width], bytes[width..][..at - width])
+    prove bytes[..at] == bytes[..width] + bytes[width..][..at - width]
+    prove bytes[at..] == bytes[width..][at - width..]
+  }
+}
+
 // What follows some whole characters of a valid text begins as UTF-8 should.
 pub proof fn middle_begins(before: [u8], middle: [u8], after: [u8]) {
   require is_utf8(before)

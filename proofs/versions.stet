@@ -65,3 +65,17 @@ proof fn starts_join(from: Int, before: [Char], after: [Char], tables: Tables) {
     prove after == before
   }
 }
+
+// `edges` lists each edge once, in order, and nothing else.
+pub proof fn lists_each_edge(original: [Char], tables: Tables) {
+  spec places = edges(original, tables)
+  claim places[0] == 0 and every at in places { is_edge(original, at, tables) }
+  claim every i in 1..places.size {
+    places[i - 1] < places[i]
+      and every at in places[i - 1] + 1..places[i] { not is_edge(original, at, tables) }
+  }
+
+  decreases original.size
+
+  if not original.is_empty() { lists_each_edge(original[..original.size - 1], tables) }
+}
