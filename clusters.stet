@@ -4,12 +4,13 @@
 part proofs/clusters
 
 import ./findings { Finding, Inspector }
+import ./mistakes { findings_in, listed, mistakes_from, placed }
 import ./offsets { Boundary, Span, Version, advanced }
 import ./ordering { canonical, order_marks }
 import ./tables { Tables, is_accent, is_mark }
 import ./utf8 { size_of }
 import ./versions {
-  cluster_starts, comes_after, lie_at, ended, is_base, is_base_or_vowel, is_edge, version_of,
+  cluster_starts, comes_after, ended, is_base, is_base_or_vowel, is_edge, lie_at, version_of,
 }
 
 // The next piece of the results. Join the pieces in order to get those of the whole text.
@@ -39,14 +40,17 @@ pub fn Progress.new() -> Progress { Progress {} }
 pub spec fn Progress.is_in_step(self, tables: Tables) -> Bool {
   @cluster == tables.decomposed(@chars[ended(@chars, tables).size..])
     and comes_after(@cluster_start, ended(@chars, tables), tables)
+    and @inspector.has_seen(tables.decomposed(@chars), tables)
+    and @inspector.mistakes() == mistakes_from(@chars, ended(@chars, tables).size, tables)
 }
 
-// This piece takes each version of the text `before` to that of the longer text `after`.
-pub spec fn Output.extends_versions(self, before: [Char], after: [Char], tables: Tables) -> Bool {
+// This piece takes the versions and findings of the text `before` to those of `after`.
+pub spec fn Output.extends(self, before: [Char], after: [Char], tables: Tables) -> Bool {
   version_of(before, :marked, tables) + @marked.char_list() == version_of(after, :marked, tables)
     and version_of(before, :vowels, tables) + @vowels.char_list()
       == version_of(after, :vowels, tables)
     and version_of(before, :bare, tables) + @bare.char_list() == version_of(after, :bare, tables)
+    and findings_in(before, tables) + listed(@findings) == findings_in(after, tables)
 }
 
 // Returns the clusters that this text completes.
@@ -54,7 +58,7 @@ pub fn Progress.read(edit self, text: Str, tables: Tables) -> Output {
   proved require @is_in_step(tables)
   claim @is_in_step(tables) and @chars == old @chars + text.char_list()
   claim @bytes_read == old @bytes_read + text.size
-  claim result.extends_versions(ended(old @chars, tables), ended(@chars, tables), tables)
+  claim result.extends(ended(old @chars, tables), ended(@chars, tables), tables)
   claim lie_at(result.boundaries, cluster_starts(@chars, (old @chars).size, tables), @chars, tables)
 
   var output = Output {}
@@ -62,7 +66,7 @@ pub fn Progress.read(edit self, text: Str, tables: Tables) -> Output {
     invariant @is_in_step(tables) and @chars + _rest.char_list() == old @chars + text.char_list()
     invariant @bytes_read == old @bytes_read + text.size - _rest.size
     invariant (old @chars).is_prefix_of(@chars)
-    invariant output.extends_versions(ended(old @chars, tables), ended(@chars, tables), tables)
+    invariant output.extends(ended(old @chars, tables), ended(@chars, tables), tables)
     invariant lie_at(
       output.boundaries,
       cluster_starts(@chars, (old @chars).size, tables),
@@ -96,7 +100,7 @@ pub fn Progress.read(edit self, text: Str, tables: Tables) -> Output {
 // Returns the last cluster, and starts again.
 pub fn Progress.finish(edit self, tables: Tables) -> Output {
   proved require @is_in_step(tables)
-  claim result.extends_versions(ended(old @chars, tables), old @chars, tables)
+  claim result.extends(ended(old @chars, tables), old @chars, tables)
   claim lie_at(result.boundaries, [(old @chars).size], old @chars, tables)
   claim identical(self, Progress.new())
 
@@ -113,8 +117,7 @@ fn Progress.add(edit self, original: Char, parts: [Char], tables: Tables, edit o
   proved require @is_in_step(tables), parts == tables.parts(original)
   claim @is_in_step(tables) and @chars == old @chars + [original]
   claim if is_edge(@chars, (old @chars).size, tables) {
-    ended(@chars, tables) == old @chars
-      and output.has_written(old output, old @chars[ended(old @chars, tables).size..], tables)
+    ended(@chars, tables) == old @chars and output.has_written(old output, old @chars, tables)
   } else {
     ended(@chars, tables) == ended(old @chars, tables) and identical(output, old output)
   }
@@ -137,7 +140,7 @@ fn Progress.add(edit self, original: Char, parts: [Char], tables: Tables, edit o
   // Marks at the very start of the text are a cluster by themselves.
   if @bytes_read == 0 or not is_mark(tables.role(parts[0])) { @close_cluster(tables, edit output) }
 
-  for c in parts { @inspector.inspect(c, tables.role(c), @bytes_read) }
+  @inspector.inspect(parts, @bytes_read, proof_only(tables.decomposed(@chars)), tables)
   @cluster.extend(parts)
   @bytes_read = advanced(@bytes_read, original.utf8_size())
   @chars = proof_only(@chars + [original])
@@ -146,26 +149,27 @@ fn Progress.add(edit self, original: Char, parts: [Char], tables: Tables, edit o
 // Writes the open cluster, if there is one, and the boundary that comes next.
 fn Progress.close_cluster(edit self, tables: Tables, edit output: Output) {
   proved require @is_in_step(tables)
-  spec open = old @chars[ended(old @chars, tables).size..]
-  claim output.has_written(old output, open, tables)
+  claim output.has_written(old output, @chars, tables)
   claim @cluster.is_empty() and @bytes_read == old @bytes_read and @chars == old @chars
   claim output.boundaries == old output.boundaries + [@cluster_start]
   claim comes_after(@cluster_start, @chars, tables)
+  claim @inspector.has_seen(tables.decomposed(@chars), tables) and @inspector.mistakes().is_empty()
 
+  spec open = @chars[ended(@chars, tables).size..]
   proof thins_out(open, tables)
-  proof versions.sizes_add(@chars, ended(@chars, tables).size, :marked, tables)
-  proof versions.sizes_add(@chars, ended(@chars, tables).size, :vowels, tables)
-  proof versions.sizes_add(@chars, ended(@chars, tables).size, :bare, tables)
-  prove @chars[..ended(@chars, tables).size] == ended(@chars, tables)
+  proof moves_past_last_cluster(@cluster_start, @chars, tables)
   order_marks(edit @cluster, tables)
+  prove @cluster == version_of(open, :marked, tables)  // These steps keep the proof quick.
   write(edit output.marked, edit @cluster_start.marked, @cluster)
 
   // Vowels that a joiner kept apart are sorted again, so that a search needn't know their order.
   @cluster.retain(c => not is_accent(tables.role(c)))
   order_marks(edit @cluster, tables)
+  prove @cluster == version_of(open, :vowels, tables)  // As above.
   write(edit output.vowels, edit @cluster_start.vowels, @cluster)
 
   @cluster.retain(c => not is_mark(tables.role(c)))
+  prove @cluster == version_of(open, :bare, tables)  // As above.
   write(edit output.bare, edit @cluster_start.bare, @cluster)
 
   @inspector.report(Span { start: @cluster_start.original, end: @bytes_read }, edit output.findings)

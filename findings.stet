@@ -1,7 +1,11 @@
 // Finds the doubled and stranded marks of a cluster.
 
+part proofs/findings
+
+import ./mistakes { Mistake, listed, mistakes_among, placed, problem_with }
 import ./offsets { Span }
-import ./tables { Role }
+import ./tables { Tables }
+import ./versions { is_base }
 
 // A mark is `doubled` if its letter already has the same one, and `stranded` if it has no letter.
 pub type Problem = doubled | stranded
@@ -26,8 +30,47 @@ pub type Inspector {
 
 pub fn Inspector.new() -> Inspector { Inspector {} }
 
-// Looks at the next decomposed character, which came from this offset in the original.
-pub fn Inspector.inspect(edit self, c: Char, role: Role, offset: Int) {
+// Looks at the parts of the next character, which is at this offset in the original. Only proofs
+// have the decomposed text `before` it.
+pub fn Inspector.inspect(
+  edit self,
+  parts: [Char],
+  offset: Int,
+  before: ProofOnly<List<Char>>,
+  tables: Tables,
+) {
+  proved require @has_seen(before, tables)
+  claim @has_seen(before + parts, tables)
+  claim @mistakes() == (old self).mistakes() + mistakes_among(before, parts, offset, tables)
+
+  for at, c in parts {
+    invariant @has_seen(before + parts[..at], tables)
+    invariant @mistakes()
+      == (old self).mistakes() + mistakes_among(before, parts[..at], offset, tables)
+
+    prove before + parts[..at + 1] == before + parts[..at] + [c]
+    @inspect_part(c, offset, proof_only(before + parts[..at]), tables)
+  }
+}
+
+fn Inspector.inspect_part(
+  edit self,
+  c: Char,
+  offset: Int,
+  before: ProofOnly<List<Char>>,
+  tables: Tables,
+) {
+  proved require @has_seen(before, tables)
+  claim @has_seen(before + [c], tables)
+  claim @mistakes()
+    == (old self).mistakes()
+      + if problem_with(c, before, tables) is some(problem) {
+        [Mistake { problem, mark: c, offset }]
+      } else {
+        []
+      }
+
+  role = tables.role(c)
   match role {
     :letter | :other => {
       @has_letter = role is :letter
@@ -48,7 +91,14 @@ pub fn Inspector.inspect(edit self, c: Char, role: Role, offset: Int) {
 
 // Hands over what was found in the cluster that has just ended.
 pub fn Inspector.report(edit self, cluster: Span, edit findings: List<Finding>) {
-  for each in @suspects {
+  claim listed(findings)
+    == listed(old findings) + placed((old self).mistakes(), cluster.start, cluster.end)
+  claim identical(self, Inspector { ..old self, suspects: [] })
+
+  for at, each in @suspects {
+    invariant listed(findings)
+      == listed(old findings) + placed(@mistakes()[..at], cluster.start, cluster.end)
+
     findings.push(Finding { problem: each.problem, mark: each.mark, offset: each.offset, cluster })
   }
 

@@ -5,6 +5,7 @@ part proofs/niqqud, proofs/highlighting
 must only panic explicitly
 
 import ./clusters { Output, Progress }
+import ./mistakes { findings_in, listed }
 import ./offsets { Boundary, Span, Version, advanced, map_span }
 import ./ordering { canonical }
 import ./tables { BadTable, CodeRange, Decomposition, Tables, are_valid }
@@ -53,7 +54,7 @@ export fn Normalizer.push(edit self, chunk: [u8]) -> Output fails BadUtf8 {
   // A refusal says where the text stops being valid.
   claim if fails BadUtf8 { offset } { stops_being_utf8(all, offset - old @progress.bytes_read) }
 
-  // It reads the whole characters, and writes each version of the clusters that they end.
+  // It reads the whole characters, and writes out the clusters that they end, with their findings.
   spec before = old @progress.chars
   claim if succeeds {
     used = all[..all.size - @partial.size]
@@ -64,7 +65,7 @@ export fn Normalizer.push(edit self, chunk: [u8]) -> Output fails BadUtf8 {
   }
 
   claim if succeeds {
-    result.extends_versions(ended(before, @tables), ended(@progress.chars, @tables), @tables)
+    result.extends(ended(before, @tables), ended(@progress.chars, @tables), @tables)
   }
 
   // It emits a boundary for each cluster that they start, which is right in all four texts.
@@ -93,7 +94,7 @@ export fn Normalizer.finish(edit self) -> Output fails BadUtf8 {
   claim if fails BadUtf8 { offset } { offset == old @progress.bytes_read }
   claim if fails { identical(self, old self) }
   claim if succeeds {
-    result.extends_versions(ended(old @progress.chars, @tables), old @progress.chars, @tables)
+    result.extends(ended(old @progress.chars, @tables), old @progress.chars, @tables)
   }
 
   claim if succeeds {

@@ -5,8 +5,8 @@ part of niqqud
 
 spec fn joined(chunks: [List<u8>]) -> [u8] { chunks.flat_map(chunk => chunk) }
 
-// However a text is cut, it's accepted if it's UTF-8, and its versions and boundaries are the
-// ones that versions.stet describes. So the lemmas in proofs/ordering.stet hold of them.
+// However a text is cut, it's accepted if it's UTF-8, and its results are the ones that
+// versions.stet and mistakes.stet describe. So the lemmas in proofs/ hold of them.
 pub fn normalize_chunks(edit normalizer: Normalizer, chunks: [List<u8>]) -> Output {
   proved require normalizer.is_fresh()
   spec tables = old normalizer.tables
@@ -24,6 +24,8 @@ pub fn normalize_chunks(edit normalizer: Normalizer, chunks: [List<u8>]) -> Outp
     lie_at(result.boundaries, edges(original, tables), original, tables)
   }
 
+  claim if succeeds { listed(result.findings) == findings_in(original, tables) }
+
   var whole = Output {}
   spec var used = List<u8>()
   for at, chunk in chunks {
@@ -31,7 +33,7 @@ pub fn normalize_chunks(edit normalizer: Normalizer, chunks: [List<u8>]) -> Outp
     invariant normalizer.partial.is_empty() or not is_utf8(normalizer.partial)
     invariant is_utf8(used) and used + normalizer.partial == joined(chunks[..at])
     invariant normalizer.progress.chars == chars_of(used)
-    invariant whole.extends_versions([], ended(normalizer.progress.chars, tables), tables)
+    invariant whole.extends([], ended(normalizer.progress.chars, tables), tables)
     invariant lie_at(
       whole.boundaries,
       cluster_starts(normalizer.progress.chars, 0, tables),
@@ -73,6 +75,7 @@ fn append(edit whole: Output, next: Output) {
   claim whole.vowels.char_list() == (old whole).vowels.char_list() + next.vowels.char_list()
   claim whole.bare.char_list() == (old whole).bare.char_list() + next.bare.char_list()
   claim whole.boundaries == (old whole).boundaries + next.boundaries
+  claim listed(whole.findings) == listed((old whole).findings) + listed(next.findings)
 
   whole.marked += next.marked
   whole.vowels += next.vowels
