@@ -156,7 +156,7 @@ fn Progress.close_cluster(edit self, tables: Tables, edit output: Output) {
   claim @inspector.has_seen(tables.decomposed(@chars), tables) and @inspector.mistakes().is_empty()
 
   spec open = @chars[ended(@chars, tables).size..]
-  proof thins_out(open, tables)
+  proof versions.thins_out(open, tables)
   proof moves_past_last_cluster(@cluster_start, @chars, tables)
   order_marks(edit @cluster, tables)
   prove @cluster == version_of(open, :marked, tables)  // These steps keep the proof quick.

@@ -5,7 +5,7 @@ part proofs/versions
 
 import ./offsets { Boundary, Version }
 import ./ordering { canonical }
-import ./tables { Tables }
+import ./tables { Tables, is_accent, is_mark }
 import ./utf8 { size_of }
 
 pub spec fn version_of(original: [Char], version: Version, tables: Tables) -> [Char] {

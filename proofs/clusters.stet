@@ -14,30 +14,6 @@ spec fn Output.has_written(self, earlier: Output, original: [Char], tables: Tabl
         + placed(mistakes_from(original, before.size, tables), size_of(before), size_of(original))
 }
 
-// Each version can be made from the one before it.
-proof fn thins_out(original: [Char], tables: Tables) {
-  spec marked = version_of(original, :marked, tables)
-  spec vowels = version_of(original, :vowels, tables)
-  claim vowels == canonical(marked.filter(c => not is_accent(tables.role(c))), tables)
-  claim version_of(original, :bare, tables) == vowels.filter(c => not is_mark(tables.role(c)))
-
-  parts = tables.decomposed(original)
-  ordering.sorts_again(parts, c => is_base_or_vowel(c, tables), tables)
-  ordering.class_zero_is_unsorted(
-    parts.filter(c => is_base_or_vowel(c, tables)),
-    c => is_base(c, tables),
-    tables,
-  )
-  bases_are_kept(parts, tables)
-  filter_same(marked, c => not is_accent(tables.role(c)), c => is_base_or_vowel(c, tables))
-  filter_same(vowels, c => not is_mark(tables.role(c)), c => is_base(c, tables))
-}
-
-proof fn bases_are_kept(parts: [Char], tables: Tables) {
-  claim parts.filter(c => is_base_or_vowel(c, tables)).filter(c => is_base(c, tables))
-    == parts.filter(c => is_base(c, tables))
-}
-
 proof fn last_cluster_joins(original: [Char], tables: Tables) {
   spec before = ended(original, tables)
   claim every version: Version {

@@ -113,11 +113,6 @@ proof fn is_a_fixed_point(chars: [Char], tables: Tables) {
     ordering.loses_nothing(parts, c, tables)
   }
 
-  plain_text_stays(once, tables)
+  versions.plain_text_stays(once, tables)
   ordering.is_idempotent(parts, tables)
-}
-
-proof fn plain_text_stays(chars: [Char], tables: Tables) {
-  require every c in chars { tables.expansion(c) is none }
-  claim tables.decomposed(chars) == chars
 }

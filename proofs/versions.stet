@@ -26,6 +26,92 @@ pub proof fn splits_at_edge(original: [Char], at: Int, version: Version, tables:
   )
 }
 
+// The three versions have the same letters, spaces and punctuation as the decomposed original.
+pub proof fn have_the_same_letters(original: [Char], version: Version, tables: Tables) {
+  require version is not :original
+  claim version_of(original, version, tables).filter(c => is_base(c, tables))
+    == tables.decomposed(original).filter(c => is_base(c, tables))
+
+  parts = tables.decomposed(original)
+  ordering.class_zero_is_unsorted(parts, c => is_base(c, tables), tables)
+  ordering.class_zero_is_unsorted(
+    parts.filter(c => is_base_or_vowel(c, tables)),
+    c => is_base(c, tables),
+    tables,
+  )
+  bases_are_kept(parts, tables)
+  filter_all(parts.filter(c => is_base(c, tables)), c => is_base(c, tables))
+}
+
+// Each version can be made from the one before it.
+pub proof fn thins_out(original: [Char], tables: Tables) {
+  spec marked = version_of(original, :marked, tables)
+  spec vowels = version_of(original, :vowels, tables)
+  claim vowels == canonical(marked.filter(c => not is_accent(tables.role(c))), tables)
+  claim version_of(original, :bare, tables) == vowels.filter(c => not is_mark(tables.role(c)))
+
+  parts = tables.decomposed(original)
+  ordering.sorts_again(parts, c => is_base_or_vowel(c, tables), tables)
+  ordering.class_zero_is_unsorted(
+    parts.filter(c => is_base_or_vowel(c, tables)),
+    c => is_base(c, tables),
+    tables,
+  )
+  bases_are_kept(parts, tables)
+  filter_same(marked, c => not is_accent(tables.role(c)), c => is_base_or_vowel(c, tables))
+  filter_same(vowels, c => not is_mark(tables.role(c)), c => is_base(c, tables))
+}
+
+proof fn bases_are_kept(parts: [Char], tables: Tables) {
+  claim parts.filter(c => is_base_or_vowel(c, tables)).filter(c => is_base(c, tables))
+    == parts.filter(c => is_base(c, tables))
+}
+
+// It makes no difference whether a combined character or its parts were typed.
+pub proof fn parts_are_as_good(
+  before: [Char],
+  c: Char,
+  after: [Char],
+  version: Version,
+  tables: Tables,
+) {
+  require version is not :original
+  claim version_of(before + [c] + after, version, tables)
+    == version_of(before + tables.parts(c) + after, version, tables)
+
+  plain_text_stays(tables.parts(c), tables)
+  prove tables.decomposed(before + [c] + after)
+    == tables.decomposed(before + tables.parts(c) + after)
+}
+
+// Nor does the order of two neighboring marks of different classes.
+pub proof fn marks_can_swap(
+  before: [Char],
+  a: Char,
+  b: Char,
+  after: [Char],
+  version: Version,
+  tables: Tables,
+) {
+  require version is not :original, tables.parts(a) == [a], tables.parts(b) == [b]
+  require tables.class(a) > tables.class(b) > 0
+  claim version_of(before + [a, b] + after, version, tables)
+    == version_of(before + [b, a] + after, version, tables)
+
+  left = tables.decomposed(before)
+  right = tables.decomposed(after)
+  prove tables.decomposed(before + [a, b] + after) == left + [a, b] + right
+  prove tables.decomposed(before + [b, a] + after) == left + [b, a] + right
+  ordering.neighbors_swap(left, a, b, right, tables)
+  thins_out(before + [a, b] + after, tables)
+  thins_out(before + [b, a] + after, tables)
+}
+
+pub proof fn plain_text_stays(chars: [Char], tables: Tables) {
+  require every c in chars { tables.expansion(c) is none }
+  claim tables.decomposed(chars) == chars
+}
+
 pub proof fn sizes_add(original: [Char], at: Int, version: Version, tables: Tables) {
   require is_edge(original, at, tables)
   claim size_of(version_of(original, version, tables))
