@@ -32,6 +32,8 @@ spec fn Normalizer.is_fresh(self) -> Bool { identical(self, Normalizer { tables:
 // Makes a normalizer with its own copy of the tables, which can be listed in any order.
 export fn Normalizer.new(ranges: [CodeRange], decompositions: [Decomposition]) -> Normalizer
     fails BadTable {
+  claim never panics
+  claim terminates
   claim succeeds == are_valid(ranges, decompositions)
   claim if succeeds {
     result.is_fresh() and result.tables.is_copy_of(ranges, decompositions)
@@ -43,6 +45,8 @@ export fn Normalizer.new(ranges: [CodeRange], decompositions: [Decomposition]) -
 // Reads the next chunk of the text, which may end anywhere, even inside a character. The last
 // letter is held back, since more of its marks may follow. A refused chunk changes nothing.
 export fn Normalizer.push(edit self, chunk: [u8]) -> Output fails BadUtf8 {
+  claim never panics except [advanced]
+  claim terminates
   claim if fails { identical(self, old self) }
   claim identical(@tables, old @tables)
 
@@ -90,6 +94,8 @@ export fn Normalizer.push(edit self, chunk: [u8]) -> Output fails BadUtf8 {
 // Ends the text, and returns what was held back. The next push begins a new text. If the text ends
 // inside a character, this fails and changes nothing.
 export fn Normalizer.finish(edit self) -> Output fails BadUtf8 {
+  claim never panics except [advanced]
+  claim terminates
   claim succeeds == (old @partial).is_empty()
   claim if fails BadUtf8 { offset } { offset == old @progress.bytes_read }
   claim if fails { identical(self, old self) }
@@ -110,6 +116,8 @@ export fn Normalizer.finish(edit self) -> Output fails BadUtf8 {
 
 // Abandons the text, as after a failure. The next push begins a new text.
 export fn Normalizer.reset(edit self) {
+  claim never panics
+  claim terminates
   claim @is_fresh() and identical(@tables, old @tables)
 
   @partial.clear()

@@ -30,6 +30,7 @@ pub fn Boundary.offset(self, version: Version) -> Int {
 export fn map_span(boundaries: [Boundary], span: Span, source: Version, target: Version) -> Span
     fails BadSpan {
   claim never panics
+  claim terminates
   claim succeeds
     == (span.start < span.end
       and not boundaries.is_empty()

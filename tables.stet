@@ -248,6 +248,8 @@ fn expand_fully(parts: Map<Char, List<Char>>) -> Map<Char, List<Char>> {
 
   var expansions = Map<Char, List<Char>>(), waiting = parts.keys()
   while not waiting.is_empty() {
+    decreases waiting.size
+    invariant every c in waiting { parts.has(c) }
     invariant is_expanded_so_far(expansions, parts) and follows_parts(expansions, parts)
     invariant every c, _ in parts { expansions.has(c) or waiting.has(c) }
     invariant avoids_cycles(expansions, parts)
@@ -255,7 +257,7 @@ fn expand_fully(parts: Map<Char, List<Char>>) -> Map<Char, List<Char>> {
     var blocked = List<Char>()
     for turn, combined in waiting {
       invariant avoids_cycles(expansions, parts)
-      invariant blocked.size <= turn
+      invariant blocked.size <= turn and every c in blocked { parts.has(c) }
       invariant blocked.size < turn or every c in blocked {
         parts.get(c) is some(direct) and not is_ready(direct, expansions, parts)
       }
