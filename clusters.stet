@@ -184,12 +184,7 @@ fn write(edit text: Text, edit offset: Int, chars: [Char]) {
   claim offset == old offset + size_of(chars)
 
   size_before = text.size
-  for at, c in chars {
-    invariant text.size == size_before + size_of(chars[..at])
-    invariant text.char_list() == (old text).char_list() + chars[..at]
-
-    text.push_char(c)
-  }
+  for c in chars { text.push_char(c) }
 
   offset = advanced(offset, text.size - size_before)
 }

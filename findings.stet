@@ -44,11 +44,6 @@ pub fn Inspector.inspect(
   claim @mistakes() == (old self).mistakes() + mistakes_among(before, parts, offset, tables)
 
   for at, c in parts {
-    invariant @has_seen(before + parts[..at], tables)
-    invariant @mistakes()
-      == (old self).mistakes() + mistakes_among(before, parts[..at], offset, tables)
-
-    prove before + parts[..at + 1] == before + parts[..at] + [c]
     @inspect_part(c, offset, proof_only(before + parts[..at]), tables)
   }
 }
@@ -95,10 +90,7 @@ pub fn Inspector.report(edit self, cluster: Span, edit findings: List<Finding>) 
     == listed(old findings) + placed((old self).mistakes(), cluster.start, cluster.end)
   claim identical(self, Inspector { ..old self, suspects: [] })
 
-  for at, each in @suspects {
-    invariant listed(findings)
-      == listed(old findings) + placed(@mistakes()[..at], cluster.start, cluster.end)
-
+  for each in @suspects {
     findings.push(Finding { problem: each.problem, mark: each.mark, offset: each.offset, cluster })
   }
 

@@ -87,7 +87,6 @@ export fn Normalizer.push(edit self, chunk: [u8]) -> Output fails BadUtf8 {
     else fail BadUtf8 { offset: advanced(@progress.bytes_read, valid_size(bytes)) }
 
   @partial = bytes[text.size..]
-  proof lists_its_chars(text)
   @progress.read(text, @tables)
 }
 

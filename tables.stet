@@ -191,7 +191,6 @@ fn index_roles(ranges: [CodeRange]) -> List<Role> {
     }
 
     for code in first..last + 1 {
-      invariant roles.size == before.size
       invariant every i in 0..roles.size {
         if first <= i < code {
           before[i] is none and roles[i] == range.role
@@ -219,7 +218,6 @@ fn index_parts(decompositions: [Decomposition]) -> Map<Char, List<Char>> {
   var parts = Map<Char, List<Char>>()
   for at, each in decompositions {
     invariant is_index_of(parts, decompositions[..at])
-    invariant are_valid_decompositions(decompositions[..at])
 
     combined = character(each.code)
     if parts.has(combined) { fail BadTable { fault: :listed_twice, code: each.code } }
@@ -251,8 +249,6 @@ fn expand_fully(parts: Map<Char, List<Char>>) -> Map<Char, List<Char>> {
     decreases waiting.size
     invariant every c in waiting { parts.has(c) }
     invariant is_expanded_so_far(expansions, parts) and follows_parts(expansions, parts)
-    invariant every c, _ in parts { expansions.has(c) or waiting.has(c) }
-    invariant avoids_cycles(expansions, parts)
 
     var blocked = List<Char>()
     for turn, combined in waiting {

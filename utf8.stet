@@ -57,7 +57,6 @@ pub fn valid_size(bytes: [u8]) -> Int {
   at = bytes.find_invalid_utf8() else return bytes.size
   prove every end in at + 1..bytes.size + 1 { not is_utf8(bytes[..end]) } by {
     rest_is_valid(bytes[..at], bytes[at..end])
-    if is_utf8(bytes[at..end]) { utf8_rest(bytes[at..end]) }
   }
 
   at

@@ -103,10 +103,9 @@ pub proof fn range_holds_its_clusters(
     and is_utf8(bytes[start..end])
     and chars_of(bytes[start..end]) == version_of(original[first..last], version, tables)
 
+  // Cut the text at `last`, and then what comes before that at `first`.
   versions.splits_at_edge(original, last, version, tables)
   versions.splits_at_edge(original[..last], first, version, tables)
-  prove original[..last][..first] == original[..first]
-  prove original[..last][first..] == original[first..last]
   utf8.cuts_after(
     bytes,
     version_of(original[..last], version, tables),
@@ -117,7 +116,6 @@ pub proof fn range_holds_its_clusters(
     version_of(original[..first], version, tables),
     version_of(original[first..last], version, tables),
   )
-  prove bytes[..end][start..] == bytes[start..end]
 }
 
 proof fn has_offset(
@@ -130,8 +128,6 @@ proof fn has_offset(
   require lie_at(boundaries, edges(original, tables), original, tables), 0 <= i < boundaries.size
   claim boundaries[i].offset(version)
     == offset_of(original, edges(original, tables)[i], version, tables)
-
-  prove comes_after(boundaries[i], original[..edges(original, tables)[i]], tables)
 }
 
 proof fn has_both_ends(boundaries: [Boundary], original: [Char], version: Version, tables: Tables) {
@@ -141,8 +137,6 @@ proof fn has_both_ends(boundaries: [Boundary], original: [Char], version: Versio
     == size_of(version_of(original, version, tables))
 
   versions.lists_each_edge(original, tables)
-  has_offset(boundaries, 0, original, version, tables)
-  has_offset(boundaries, boundaries.size - 1, original, version, tables)
 }
 
 proof fn offsets_rise(original: [Char], a: Int, b: Int, version: Version, tables: Tables) {
@@ -151,10 +145,7 @@ proof fn offsets_rise(original: [Char], a: Int, b: Int, version: Version, tables
     offset_of(original, a, version, tables) <= offset_of(original, b, version, tables)
   }
 
-  if a <= b {
-    versions.sizes_add(original[..b], a, version, tables)
-    prove original[..b][..a] == original[..a]
-  }
+  if a <= b { versions.sizes_add(original[..b], a, version, tables) }
 }
 
 proof fn is_mapped_between(
@@ -185,17 +176,15 @@ proof fn is_mapped_between(
   has_offset(boundaries, j - 1, original, source, tables)
   has_offset(boundaries, j, original, source, tables)
   has_offset(boundaries, i - 1, original, target, tables)
-  has_offset(boundaries, j, original, target, tables)
   offsets_rise(original, last, first, source, tables)
   prove every at in first + 1..last {
     if is_edge(original, at, tables) {
       span.start < offset_of(original, at, source, tables) < span.end
     }
   } by {
+    // No edge lies between two boundaries that are neighbors, and offsets never fall.
     prove places[i] <= at <= places[j - 1]
-    offsets_rise(original, places[i], at, source, tables)
-    offsets_rise(original, at, places[j - 1], source, tables)
+    offsets_rise(original, places[i], at, source, tables)      // So it's after the span's start,
+    offsets_rise(original, at, places[j - 1], source, tables)  // and before its end.
   }
-
-  prove just_covers(original, first, last, span, source, tables)
 }

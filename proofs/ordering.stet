@@ -181,12 +181,10 @@ pub proof fn neighbors_swap(before: [Char], a: Char, b: Char, after: [Char], tab
   prove low <= high
   with_a = sorted[..high] + [a] + sorted[high..]
   with_b = sorted[..low] + [b] + sorted[low..]
-  prove canonical(before + [a], tables) == with_a
   prove canonical(before + [b], tables) == with_b
   prove landing(with_a, b, tables) == low
   prove landing(with_b, a, tables) == high + 1
   prove canonical(before + [a] + [b], tables) == with_a[..low] + [b] + with_a[low..]
-  prove canonical(before + [b] + [a], tables) == with_b[..high + 1] + [a] + with_b[high + 1..]
   goes_on_alike(before + [a] + [b], before + [b] + [a], after, tables)
 }
 
@@ -206,11 +204,8 @@ proof fn moves_back(before: [Char], c: Char, passed: [Char], tables: Tables) {
   if passed.last() is some(last) {
     rest = passed[..passed.size - 1]
     moves_back(before, c, rest, tables)
-    goes_on_alike(before + [c] + rest, before + rest + [c], [last], tables)
     neighbors_swap(before + rest, last, c, [], tables)
     prove before + [c] + passed == before + [c] + rest + [last]
-    prove before + passed + [c] == before + rest + [last, c] + []
-    prove before + rest + [c] + [last] == before + rest + [c, last] + []
   }
 }
 
@@ -228,8 +223,6 @@ pub proof fn sorts_again(chars: [Char], keep: fn(Char) -> Bool, tables: Tables) 
     before = earlier[..at].filter(keep)
     passed = earlier[at..].filter(keep)
     prove earlier == earlier[..at] + earlier[at..]
-    prove earlier.filter(keep) == before + passed
-    prove chars == rest + [last]
     if keep(last) {
       prove canonical(chars, tables).filter(keep) == before + [last] + passed
       moves_back(before, last, passed, tables)

@@ -15,10 +15,7 @@ pub proof fn rest_is_valid(a: [u8], b: [u8]) {
   decreases a.size
 
   if is_utf8(a + b) and not a.is_empty() {
-    utf8_rest(a)
-    utf8_rest(a + b)
     width = utf8_width(a[0])
-    prove (a + b)[width..] == a[width..] + b
     rest_is_valid(a[width..], b)
   }
 }
@@ -37,19 +34,11 @@ pub proof fn cuts_after(bytes: [u8], first: [Char], second: [Char]) {
   decreases first.size
 
   if not first.is_empty() {
-    utf8_rest(bytes)
     width = utf8_width(bytes[0])
-    prove is_utf8(bytes[..width])
     chars_join(bytes[..width], bytes[width..])
-    prove bytes == bytes[..width] + bytes[width..]
-    prove chars_of(bytes[..width]).size == 1
-    prove chars_of(bytes[..width]) == [first[0]]
     prove first[0].utf8_size() == width
     cuts_after(bytes[width..], first[1..], second)
-    prove at == width + size_of(first[1..])
     chars_join(bytes[..width], bytes[width..][..at - width])
-    prove bytes[..at] == bytes[..width] + bytes[width..][..at - width]
-    prove bytes[at..] == bytes[width..][at - width..]
   }
 }
 

@@ -80,8 +80,6 @@ pub proof fn parts_are_as_good(
     == version_of(before + tables.parts(c) + after, version, tables)
 
   plain_text_stays(tables.parts(c), tables)
-  prove tables.decomposed(before + [c] + after)
-    == tables.decomposed(before + tables.parts(c) + after)
 }
 
 // Nor does the order of two neighboring marks of different classes.
@@ -136,7 +134,6 @@ pub proof fn boundaries_join(
   claim lie_at(first + second, cluster_starts(after, from, tables), after, tables)
 
   starts_join(from, before, after, tables)
-  prove every at in 0..before.size + 1 { after[..at] == before[..at] }
 }
 
 proof fn starts_join(from: Int, before: [Char], after: [Char], tables: Tables) {
@@ -145,11 +142,7 @@ proof fn starts_join(from: Int, before: [Char], after: [Char], tables: Tables) {
     == cluster_starts(before, from, tables) + cluster_starts(after, before.size, tables)
   decreases after.size
 
-  if after.size > before.size {
-    starts_join(from, before, after[..after.size - 1], tables)
-  } else {
-    prove after == before
-  }
+  if after.size > before.size { starts_join(from, before, after[..after.size - 1], tables) }
 }
 
 // `edges` lists each edge once, in order, and nothing else.
