@@ -10,8 +10,8 @@ import ./offsets { Boundary, Span, Version, advanced, map_span }
 import ./ordering { canonical }
 import ./tables { BadTable, CodeRange, Decomposition, Tables, are_valid }
 import ./utf8 {
-  begins_utf8, chars_join, chars_of, lists_its_chars, size_of, stops_being_utf8, valid_size,
-  whole_chars,
+  begins_utf8, chars_join, chars_of, is_left_over, lists_its_chars, size_of, stops_being_utf8,
+  valid_size, whole_chars,
 }
 import ./versions { cluster_starts, comes_after, edges, ended, is_edge, lie_at, version_of }
 
@@ -53,7 +53,7 @@ export fn Normalizer.push(edit self, chunk: [u8]) -> Output fails BadUtf8 {
   // Just what could be valid UTF-8 is accepted, and only a character that's cut off is left unread.
   spec all = old @partial + chunk
   claim succeeds == begins_utf8(all)
-  claim if succeeds { @partial.is_empty() or not is_utf8(@partial) }
+  claim if succeeds { is_left_over(@partial) }
 
   // A refusal says where the text stops being valid.
   claim if fails BadUtf8 { offset } { stops_being_utf8(all, offset - old @progress.bytes_read) }

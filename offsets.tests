@@ -38,3 +38,9 @@ test "a stretch of the boundaries maps its part of the text" {
     == Span { start: 9, end: 12 }
   expect map_span(boundaries[2..], Span { start: 1, end: 5 }, :bare, :original) fails :outside
 }
+
+// `push` and `finish` are proved to panic nowhere else.
+test "an offset can be advanced as far as an Int goes" {
+  step = each(1, 1 << 32, Int.max_value())
+  expect advanced(Int.max_value() - step, step) == Int.max_value()
+}

@@ -18,6 +18,11 @@ pub spec fn begins_utf8(bytes: [u8]) -> Bool {
   any rest: Rest { is_utf8(bytes + rest.bytes) }
 }
 
+// It's nothing, or less than one character.
+pub spec fn is_left_over(bytes: [u8]) -> Bool {
+  bytes.is_empty() or bytes.size < utf8_width(bytes[0]) and not is_utf8(bytes)
+}
+
 // The bytes before `at` are valid UTF-8, and no longer stretch is.
 pub spec fn stops_being_utf8(bytes: [u8], at: Int) -> Bool {
   0 <= at < bytes.size
@@ -29,7 +34,7 @@ pub spec fn stops_being_utf8(bytes: [u8], at: Int) -> Bool {
 pub fn whole_chars(bytes: [u8]) -> Str? {
   claim (result is not none) == begins_utf8(bytes)
   claim if result is some(text) {
-    text.bytes.is_prefix_of(bytes) and (text.size == bytes.size or not is_utf8(bytes[text.size..]))
+    text.bytes.is_prefix_of(bytes) and is_left_over(bytes[text.size..])
   }
 
   whole = bytes.trim_partial_char()
