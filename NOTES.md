@@ -2,7 +2,7 @@
 
 ## Open questions
 - **What counts as a vowel?** The C program's tables decide. The sample tables keep dagesh, rafe and the shin and sin dots in the vowels-only version, and drop meteg with the chanting marks.
-- **Is damaged UTF-8 refused or repaired?** It's refused, with its offset, since a guess could lose a mark. A program that wants to go on can overwrite the bad bytes with `?`, which keeps every offset.
+- **Is damaged UTF-8 refused or repaired?** It's refused, with its offset, since a guess could lose a mark. A program that wants to go on can overwrite the bad bytes with `?`, which keeps every offset. If they began in a chunk that was already accepted, it has to reset and push the text again.
 - **Are two different vowels on one letter "doubled"?** No, only the same mark twice is. The lamed of Jerusalem rightly has both patah and hiriq.
 
 ## Rules that always hold

@@ -66,14 +66,23 @@ int main(void) {
 dist/c/niqqud.h documents each type and call.
 
 ## What's proved
-These hold for any tables and any text that are accepted. They take each character's role, class and parts from the library's copy of your tables.
-- However the text is cut into chunks, the fully marked version is the decomposed text with its marks sorted by class. No mark is lost, none moves to another letter, and marks of the same class keep their order.
-- If the fully marked version is normalized again, it comes out the same.
-- In the original, the boundaries lie at the start of each cluster and at the end of the text, and nowhere else. A mapped range runs from the boundary at or before its start to the one at or after its end. So in the original it has whole letters with all their marks.
-- A refused chunk changes nothing.
-- No index or sum can panic. Two assumptions are checked as it runs: that offsets stay under 2^63, and that a lookup made while expanding the tables succeeds.
+These hold for any tables and any text, however it's cut into chunks, once the pieces are joined. versions.stet and mistakes.stet define the results, and proofs/ has the laws about them.
+- **Tables** are accepted exactly when they have none of the faults that NOTES.md lists. Each character then has the role and class that you gave it, and a combined character stands for all of its parts, however deeply they're nested.
+- **A text** is accepted exactly when it's valid UTF-8. A refusal gives the offset of the first bad character, and changes nothing. A push holds back only the last cluster, and a character that's cut off.
+- **The fully marked version** is the decomposed text with its marks sorted by class. No mark is lost, none moves to another letter, and marks of the same class keep their order. If it's normalized again, it's accepted and comes out the same.
+- **The vowels-only version** is the decomposed text without accents and joiners, sorted in the same way. **The bare version** is the decomposed text without any marks. All three have the same letters, spaces and punctuation.
+- **Spelling.** No version changes if a combined character is replaced by its parts, or if two neighboring marks are swapped whose classes differ and aren't 0.
+- **Boundaries** lie at the start of each cluster and at the end of the text, and nowhere else. Their offsets are right in the original and in all three versions.
+- **Mapping.** Given all of a text's boundaries, any range that has bytes and lies inside a version is mapped to just the clusters that it touches. So it has whole letters with all their marks, and the bytes there are what those clusters become in that version.
+- **Findings.** Each doubled or stranded mark is reported once, in order, with its offset and its whole cluster. Nothing else is reported.
+- **Every call ends, and none panics,** with one exception that's checked as it runs: an offset has to stay under 2^63.
+
+The proofs stop at the Stet functions that C calls. They assume the claims of Stet's standard library, and that memory doesn't run out. They don't say how long a call takes, or that your tables are right for your language.
 
 ## What's only tested
-- Checking and copying the tables, and that valid UTF-8 is always accepted.
-- The vowels-only and bare versions, the boundaries' offsets in all three versions, and the findings. These are compared with a plain model, on generated tables and text.
-- The C interface, `sheets` and the sample tables. Their output is compared with Python's Unicode data, and they're run on half a million words and on a letter with three million marks.
+- Which fault and code point are named when tables are refused, and which reason is given when a span is.
+- That the check on offsets lets through all those under 2^63.
+- The C interface and `sheets`, including how it joins the pieces and searches them. They're run on half a million words, on a letter with three million marks and on a chunk of 6 MB.
+- The sample tables. Every character's role and parts, and the order of every pair of marks, are compared with Python's Unicode data.
+
+The library is also compared with a plain model that shares no code with it or its claims, on generated tables and text.
