@@ -48,6 +48,13 @@ class Commands(unittest.TestCase):
         self.assertEqual(sheets(sheet, "find", "marked", SHALOM), (0, combined))
         self.assertEqual(sheets(sheet, "find", "bare", BET), (1, ""))
 
+    def test_find_shows_each_spelling_of_a_transliterated_word(self):
+        combined, typed = "\u1e24anukkah", "H\u0323anukkah"
+        both = (0, f"0-10 {combined}\n11-21 {typed}\n")
+        self.assertEqual(sheets(f"{combined} {typed}", "find", "bare", "Hanukkah"), both)
+        self.assertEqual(sheets(f"{combined} {typed}", "find", "marked", combined), both)
+        self.assertEqual(sheets("\u1e24\u0323", "check"), (1, "0-5 doubled U+0323 at 3\n"))
+
     def test_finding_a_mark_shows_its_whole_letter(self):
         self.assertEqual(sheets(SHALOM_TYPED, "find", "marked", QAMATS), (0, f"0-6 {SHALOM_TYPED[:3]}\n"))
 
