@@ -33,6 +33,13 @@ def is_vowel(c):
     return name.startswith("HEBREW POINT") and "METEG" not in name
 
 
+def decompositions(chars, known):
+    """Returns the parts of each combined character that's built on a known one. Hebrew's wide
+    letters and its ligature count too, though Unicode only calls those compatible."""
+    spelled = ((c, unicodedata.normalize("NFKD" if "\ufb1d" <= c <= "\ufb4f" else "NFD", c)) for c in chars)
+    return {c: parts for c, parts in spelled if parts != c and parts[0] in known}
+
+
 class Commands(unittest.TestCase):
     def test_print(self):
         self.assertEqual(sheets(SHALOM_COMBINED, "print", "marked"), (0, SHALOM))
@@ -98,9 +105,8 @@ class SampleTables(unittest.TestCase):
     LETTERS = {unicodedata.lookup("DOTTED CIRCLE")} | {
         c for c in characters((0, 0x24F), (0x590, 0x5FF), (0x1E00, 0x1EFF))
         if c.isalpha() and unicodedata.name(c).startswith(("HEBREW", "LATIN"))}
-    PARTS = {c: unicodedata.normalize("NFKD", c)
-             for c in characters((0x300, 0x36F), (0xFB1D, 0xFB4F)) if c.isalpha() or is_mark(c)}
     ALL = characters((0, 0xD7FF), (0xE000, 0x10FFFF))
+    PARTS = decompositions(ALL, LETTERS | MARKS)
 
     def assert_prints(self, version, pieces, expected):
         """Names the first piece that comes out wrong. They have spaces between them."""
