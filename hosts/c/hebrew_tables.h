@@ -75,6 +75,9 @@ static const niqqud_Decomposition hebrew_decompositions[] = {
   COMBINED(0xFB4B, 0x05D5, 0x05B9), COMBINED(0xFB4C, 0x05D1, 0x05BF),
   COMBINED(0xFB4D, 0x05DB, 0x05BF), COMBINED(0xFB4E, 0x05E4, 0x05BF),
   COMBINED(0xFB4F, 0x05D0, 0x05DC),
+
+  // A transliterated word has several spellings too.
+#include "latin_decompositions.inc"
 };
 
 static inline niqqud_NormalizerOrBadTable new_hebrew_normalizer(void) {
