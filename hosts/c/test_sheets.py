@@ -65,6 +65,15 @@ class Commands(unittest.TestCase):
     def test_finding_a_mark_shows_its_whole_letter(self):
         self.assertEqual(sheets(SHALOM_TYPED, "find", "marked", QAMATS), (0, f"0-6 {SHALOM_TYPED[:3]}\n"))
 
+    def test_a_circled_letter_keeps_its_vowel(self):
+        circled = BET + "\u20dd" + PATAH
+        self.assertEqual(sheets(circled, "find", "bare", BET), (0, f"0-7 {circled}\n"))
+        self.assertEqual(sheets(circled + BET, "find", "bare", BET + BET), (0, f"0-9 {circled}{BET}\n"))
+        self.assertEqual(sheets(circled, "check"), (0, ""))
+
+    def test_emoji_are_not_mistakes(self):
+        self.assertEqual(sheets("\u2721\ufe0f 1\ufe0f\u20e3", "check"), (0, ""))
+
     def test_check(self):
         self.assertEqual(sheets(SHALOM_TYPED, "check"), (0, ""))
         self.assertEqual(
