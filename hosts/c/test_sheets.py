@@ -25,7 +25,14 @@ def characters(*ranges):
 
 
 def is_mark(c):
-    return unicodedata.category(c) == "Mn"
+    return unicodedata.category(c).startswith("M")
+
+
+def can_mark_hebrew(c):
+    """Whether it's a mark of Hebrew's own, or one that belongs to no script."""
+    scripts = ("COMBINING CYRILLIC", "COMBINING DEVANAGARI", "COMBINING KATAKANA")
+    name = unicodedata.name(c, "")
+    return is_mark(c) and name.startswith(("HEBREW", "COMBINING", "VARIATION")) and not name.startswith(scripts)
 
 
 def is_vowel(c):
@@ -107,10 +114,11 @@ class AgainstPython(unittest.TestCase):
 class SampleTables(unittest.TestCase):
     """Tries every character of Unicode, so that no entry can be missing, wrong or extra."""
 
-    MARKS = {c for c in characters((0x300, 0x36F), (0x590, 0x5FF), (0xFB1D, 0xFB4F)) if is_mark(c)}
+    MARKS = {c for c in characters((0, 0xFFFF)) if can_mark_hebrew(c)}
     JOINERS = {unicodedata.lookup(name) for name in [
         "COMBINING GRAPHEME JOINER", "ZERO WIDTH NON-JOINER", "ZERO WIDTH JOINER",
-        "LEFT-TO-RIGHT MARK", "RIGHT-TO-LEFT MARK", "ZERO WIDTH NO-BREAK SPACE"]}
+        "LEFT-TO-RIGHT MARK", "RIGHT-TO-LEFT MARK", "ZERO WIDTH NO-BREAK SPACE",
+        "COMBINING ENCLOSING KEYCAP", *(f"VARIATION SELECTOR-{n}" for n in range(1, 17))]}
     LETTERS = {unicodedata.lookup("DOTTED CIRCLE")} | {
         c for c in characters((0, 0x24F), (0x590, 0x5FF), (0x1E00, 0x1EFF))
         if c.isalpha() and unicodedata.name(c).startswith(("HEBREW", "LATIN"))}
