@@ -46,9 +46,28 @@ static const niqqud_CodeRange hebrew_ranges[] = {
   ACCENT(0x0358, 0x0358, 232), ACCENT(0x0359, 0x035A, 220), ACCENT(0x035B, 0x035B, 230),
   ACCENT(0x035C, 0x035C, 233), ACCENT(0x035D, 0x035E, 234), ACCENT(0x035F, 0x035F, 233),
   ACCENT(0x0360, 0x0361, 234), ACCENT(0x0362, 0x0362, 233), ACCENT(0x0363, 0x036F, 230),
+  ACCENT(0x1AB0, 0x1AB4, 230), ACCENT(0x1AB5, 0x1ABA, 220), ACCENT(0x1ABB, 0x1ABC, 230),
+  ACCENT(0x1ABD, 0x1ABD, 220), ACCENT(0x1ABE, 0x1ABE, 0), ACCENT(0x1ABF, 0x1AC0, 220),
+  ACCENT(0x1AC1, 0x1AC2, 230), ACCENT(0x1AC3, 0x1AC4, 220), ACCENT(0x1AC5, 0x1AC9, 230),
+  ACCENT(0x1ACA, 0x1ACA, 220), ACCENT(0x1ACB, 0x1ACE, 230), ACCENT(0x1DC0, 0x1DC1, 230),
+  ACCENT(0x1DC2, 0x1DC2, 220), ACCENT(0x1DC3, 0x1DC9, 230), ACCENT(0x1DCA, 0x1DCA, 220),
+  ACCENT(0x1DCB, 0x1DCC, 230), ACCENT(0x1DCD, 0x1DCD, 234), ACCENT(0x1DCE, 0x1DCE, 214),
+  ACCENT(0x1DCF, 0x1DCF, 220), ACCENT(0x1DD0, 0x1DD0, 202), ACCENT(0x1DD1, 0x1DF5, 230),
+  ACCENT(0x1DF6, 0x1DF6, 232), ACCENT(0x1DF7, 0x1DF8, 228), ACCENT(0x1DF9, 0x1DF9, 220),
+  ACCENT(0x1DFA, 0x1DFA, 218), ACCENT(0x1DFB, 0x1DFB, 230), ACCENT(0x1DFC, 0x1DFC, 233),
+  ACCENT(0x1DFD, 0x1DFD, 220), ACCENT(0x1DFE, 0x1DFE, 230), ACCENT(0x1DFF, 0x1DFF, 220),
+  ACCENT(0x20D0, 0x20D1, 230), ACCENT(0x20D2, 0x20D3, 1), ACCENT(0x20D4, 0x20D7, 230),
+  ACCENT(0x20D8, 0x20DA, 1), ACCENT(0x20DB, 0x20DC, 230), ACCENT(0x20DD, 0x20E0, 0),
+  ACCENT(0x20E1, 0x20E1, 230), ACCENT(0x20E2, 0x20E2, 0), ACCENT(0x20E4, 0x20E4, 0),
+  ACCENT(0x20E5, 0x20E6, 1), ACCENT(0x20E7, 0x20E7, 230), ACCENT(0x20E8, 0x20E8, 220),
+  ACCENT(0x20E9, 0x20E9, 230), ACCENT(0x20EA, 0x20EB, 1), ACCENT(0x20EC, 0x20EF, 220),
+  ACCENT(0x20F0, 0x20F0, 230), ACCENT(0xFE20, 0xFE26, 230), ACCENT(0xFE27, 0xFE2D, 220),
 
   // The grapheme joiner, the zero-width joiners, the direction marks and the byte order mark.
   JOINER(0x034F, 0x034F), JOINER(0x200C, 0x200F), JOINER(0xFEFF, 0xFEFF),
+
+  // The variation selectors and the keycap. Emoji put them on symbols, where they aren't mistakes.
+  JOINER(0xFE00, 0xFE0F), JOINER(0x20E3, 0x20E3),
 };
 
 // Letters with a mark built in, wide letters, the alef-lamed ligature, and four duplicate marks.
