@@ -48,3 +48,7 @@ test "bad decompositions are refused" {
     code: 0xD800,
   }
 }
+
+test "a cycle is reported at an entry that's in it, and not at one that only uses it" {
+  expect decomposing(["XAz", "AAy"]) fails BadTable { fault: :endless, code: 'A' }
+}
