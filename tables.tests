@@ -1,3 +1,5 @@
+import random
+
 fn letters(first: u32, last: u32) -> CodeRange { CodeRange { first, last, role: :letter } }
 
 test "a range gives its role to both of its ends, and to nothing outside" {
@@ -51,4 +53,57 @@ test "bad decompositions are refused" {
 
 test "a cycle is reported at an entry that's in it, and not at one that only uses it" {
   expect decomposing(["XAz", "AAy"]) fails BadTable { fault: :endless, code: 'A' }
+}
+
+// There are few codes, so that entries often collide and form cycles. A few aren't characters.
+fn random_code(edit rng: random.Rng) -> u32 {
+  u32(if rng.below(40) == 0 { [0xD800, 0xDFFF, 0x110000][rng.below(3)] } else { rng.below(6) })
+}
+
+// Whether `part` turns up when `code` is taken apart this many times, or fewer.
+fn leads_to(code: u32, part: u32, steps: Size, entries: [Decomposition]) -> Bool {
+  if steps == 0 { return false }
+  entries.any(entry => {
+    entry.code == code
+      and entry.parts.any(next => next == part or leads_to(next, part, steps - 1, entries))
+  })
+}
+
+fn is_at_fault(refusal: BadTable, ranges: [CodeRange], entries: [Decomposition]) -> Bool {
+  code = refusal.code
+  match refusal.fault {
+    :not_a_character => {
+      Char.of(code) is none
+        and (ranges.any(range => range.first == code or range.last == code)
+          or entries.any(entry => entry.code == code or entry.parts.has(code)))
+    }
+    :backward_range => ranges.any(range => range.first == code and range.last < code)
+    :listed_twice => {
+      ranges.count(range => range.first <= code <= range.last) > 1
+        or entries.count(entry => entry.code == code) > 1
+    }
+    :no_parts => entries.any(entry => entry.code == code and entry.parts.is_empty())
+    :endless => leads_to(code, code, entries.size, entries)
+  }
+}
+
+test "a refusal names a code point that has the fault that it names" (seed: u32) {
+  var rng = random.new(seed)
+  for _ in 0..50 {
+    var ranges = List<CodeRange>(), parts = List<List<u32>>()
+    for _ in 0..rng.below(3) {
+      ranges.push(letters(random_code(edit rng), random_code(edit rng)))
+    }
+
+    for _ in 0..rng.below(6) {
+      count = if rng.below(20) == 0 { 0 } else { 1 + rng.below(2) }
+      parts.push(List.filled_by(count, _ => random_code(edit rng)))
+    }
+
+    entries = parts.map(codes => Decomposition { code: random_code(edit rng), parts: codes })
+    _ = Tables.new(ranges, entries) catch refusal {
+      expect is_at_fault(refusal, ranges, entries)
+      continue
+    }
+  }
 }
