@@ -287,9 +287,28 @@ fn expand_fully(parts: Map<Char, List<Char>>) -> Map<Char, List<Char>> {
     }
 
     prove if blocked.size == waiting.size { is_cycle_in(blocked, parts) }
-    if blocked.size == waiting.size { fail BadTable { fault: :endless, code: u32(blocked[0]) } }
+    if blocked.size == waiting.size {
+      fail BadTable { fault: :endless, code: u32(one_in_a_cycle(blocked, parts)) }
+    }
+
     waiting = blocked
   }
 
   expansions
+}
+
+// Some blocked characters only lead to a cycle. But each has a blocked part, so a walk that takes
+// as many steps as there are of them ends inside one.
+fn one_in_a_cycle(blocked: [Char], parts: Map<Char, List<Char>>) -> Char {
+  proved require is_cycle_in(blocked, parts)
+
+  var c = blocked[0]
+  for _ in blocked {
+    invariant blocked.has(c)
+
+    direct = parts.get(c) else panic("only listed characters are blocked")
+    c = direct.first_where(part => blocked.has(part)) else panic("one of its parts blocks it")
+  }
+
+  c
 }
