@@ -73,15 +73,14 @@ These hold for any tables and any text, however it's cut into chunks, once the p
 - **The vowels-only version** is the decomposed text without accents and joiners, sorted in the same way. **The bare version** is the decomposed text without any marks. All three have the same letters, spaces and punctuation.
 - **Spelling.** No version changes if a combined character is replaced by its parts, or if two neighboring marks are swapped whose classes differ and aren't 0.
 - **Boundaries** lie at the start of each cluster and at the end of the text, and nowhere else. Their offsets are right in the original and in all three versions.
-- **Mapping.** Given all of a text's boundaries, any range that has bytes and lies inside a version is mapped to just the clusters that it touches. So it has whole letters with all their marks, and the bytes there are what those clusters become in that version.
+- **Mapping.** Given all of a text's boundaries, any range that has bytes and lies inside a version is mapped to just the clusters that it touches. So it has whole letters with all their marks, and the bytes there are what those clusters become in that version. Any other range is refused, with the right reason.
 - **Findings.** Each doubled or stranded mark is reported once, in order, with its offset and its whole cluster. Nothing else is reported.
 - **Every call ends, and none panics,** with one exception that's checked as it runs: an offset has to stay under 2^63.
 
 The proofs stop at the Stet functions that C calls. They assume the claims of Stet's standard library, and that memory doesn't run out. They don't say how long a call takes, or that your tables are right for your language.
 
 ## What's only tested
-- Which fault and code point are named when tables are refused, and which reason is given when a span is.
-- That the check on offsets lets through all those under 2^63.
+- Which fault and code point are named when tables are refused.
 - The C interface and `sheets`, including how it joins the pieces and searches them. They're run on half a million words, on a letter with three million marks and on a chunk of 6 MB.
 - The sample tables. Every character's role and parts, and the order of every pair of marks, are compared with Python's Unicode data.
 

@@ -36,6 +36,7 @@ export fn map_span(boundaries: [Boundary], span: Span, source: Version, target: 
       and not boundaries.is_empty()
       and boundaries[0].offset(source) <= span.start
       and span.end <= boundaries[boundaries.size - 1].offset(source))
+  claim if fails BadSpan(reason) { (reason is :empty) == (span.end <= span.start) }
 
   // It runs from the start of the cluster that has the span's first byte, to the end of the cluster
   // that has its last.

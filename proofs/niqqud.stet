@@ -103,6 +103,15 @@ pub fn normalize_twice(
   (once, twice)
 }
 
+// `push` and `finish` may only panic in `advanced`, which lets through every offset under 2^63.
+pub fn advance_within_limit(offset: Int, size: Int) -> Int {
+  proved require offset >= 0, size >= 0, offset + size <= Int.max_value()
+  claim never panics
+  claim result == offset + size
+
+  advanced(offset, size)
+}
+
 proof fn is_a_fixed_point(chars: [Char], tables: Tables) {
   spec once = canonical(tables.decomposed(chars), tables)
   claim canonical(tables.decomposed(once), tables) == once
