@@ -3,7 +3,12 @@
 ## Open questions
 - **What counts as a vowel?** The C program's tables decide. The sample tables keep dagesh, rafe and the shin and sin dots in the vowels-only version, and drop meteg with the chanting marks.
 - **Is damaged UTF-8 refused or repaired?** It's refused, with its offset, since a guess could lose a mark. A program that wants to go on can overwrite the bad bytes with `?`, which keeps every offset. If they began in a chunk that was already accepted, it has to reset and push the text again.
-- **Are two different vowels on one letter "doubled"?** No, only the same mark twice is. The lamed of Jerusalem rightly has both patah and hiriq.
+- **Are two different vowels on one letter "doubled"?** No, only the same mark twice is. The lamed of Jerusalem rightly has both patah and hiriq. So a shin with both of its dots isn't reported either.
+- **Should a search see through more invisible characters?** The sample tables drop U+200C to U+200F, but treat the other direction controls (such as U+202B and U+2067), the soft hyphen, the word joiner and the zero-width space as punctuation. Pasted text can have those, and one inside a word or a phrase hides it from a search. Listing them as joiners would find it, but would also run together words that only a zero-width space parts.
+- **Which other scripts do the sheets have?** The sample tables only know Hebrew and Latin. An Arabic vowel counts as punctuation, Greek and Cyrillic letters aren't decomposed, and a Russian stress mark is reported as stranded. Nor do the Yiddish ligatures U+05F0 to U+05F2 match the two letters that they look like. More entries in the tables would change each of these.
+- **Is a dot on an inverted nun, or a vowel on a no-break space, a mistake?** Both can be meant, but they're reported as stranded, since the sample tables don't list U+05C6 or U+00A0 as letters.
+- **Should a letter with some of its marks find one that has more?** In `sheets find`, that depends on how the marks sort. Bet with patah finds bet with patah and dagesh, but bet with dagesh doesn't. The alternative is to compare whole clusters, or their sets of marks.
+- **Should damaged boundaries be refused?** `map_span` trusts them, so a stored one that's been damaged can give a wrong span, or even a backward one. Checking all of them would make each call take linear time, and still couldn't tell that they belong to an older copy of the sheet.
 
 ## Rules that always hold
 1. The fully marked version never loses a mark, and no mark moves to another letter.
@@ -20,8 +25,9 @@
 - Each repeat of a mark on one letter is a finding, even with other marks or a joiner between.
 - A mark is stranded if the last character before it, marks and joiners aside, isn't a letter. It's not also reported as doubled. A joiner is never reported.
 - Stranded marks are highlighted with the space or other character before them. At the start of a text, they're a cluster by themselves.
+- The sample tables count the marks that all scripts share as accents, so both search versions have e for é. Variation selectors and the emoji keycap are joiners.
 - A ligature is one cluster, so a match of one of its letters highlights all of it.
 - A combined character takes its roles from its parts, and a role that's listed for it isn't used.
-- Tables are refused for a backward range, overlapping ranges, a code that isn't a character, a character that's decomposed twice or into nothing, or a cycle.
+- Tables are refused for a backward range, overlapping ranges, a code that isn't a character, a character that's decomposed twice or into nothing, or a cycle. For a cycle, the refusal names a character that's in it.
 - A span with no bytes, or one that reaches past the boundaries, is refused. A cluster that a version leaves out maps to an empty span there.
 - `sheets find` matches bytes, so matches may overlap, and a last letter matches one that has further marks after those asked for.

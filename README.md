@@ -41,7 +41,8 @@ int main(void) {
   niqqud_OutputOrBadUtf8 pushed = niqqud_Normalizer_push(&made.ok, chunk);
   if (pushed.kind != niqqud_OutputOrBadUtf8_ok) return 1;
 
-  // Say that a search of pushed.ok.bare matched its bytes 2 and 3.
+  // Say that a search of pushed.ok.bare matched its bytes 2 and 3. Only the first piece can be used
+  // by itself like this. After more pushes, join the texts and the boundaries first, as sheets.c does.
   niqqud_BoundarySlice boundaries = {pushed.ok.boundaries.data, pushed.ok.boundaries.size};
   niqqud_SpanOrBadSpan mapped = niqqud_map_span(
     boundaries, &(niqqud_Span){.start = 2, .end = 4}, niqqud_Version_bare, niqqud_Version_original);
@@ -60,8 +61,8 @@ int main(void) {
 - **Tables.** `Normalizer_new` takes your ranges of letters, vowels, accents and joiners, with the marks' classes, and your decompositions. The library has none of its own. A mark that you don't list is treated like punctuation. hosts/c/hebrew_tables.h is a sample, for Hebrew and for Latin transliteration.
 - **Pushing.** A chunk may end anywhere. Each `push`, and then `finish`, returns the next piece of the three versions, their boundaries and the findings. Join the pieces, and drop each output. Texts have no zero byte after them.
 - **Bad UTF-8** is refused with its offset, and the call changes nothing. `Normalizer_reset` abandons that text.
-- **Mapping.** A *cluster* is a letter, or any other character that isn't a mark, with the marks that follow it. A boundary is a place between clusters, as a byte offset in all four texts. Boundaries are plain structs of 32 bytes, which you can keep with your files. `map_span` trusts that they're as they were emitted.
-- **Resources.** A normalizer holds only its tables and the open cluster, and is for one thread at a time. It normalized 100 MB at about 25 MB a second, in 14 MB of memory or less. Running out of memory aborts the process, unless you call it inside `niqqud_TRY`.
+- **Mapping.** A *cluster* is a letter, or any other character that isn't a mark, with the marks that follow it. A boundary is a place between clusters, as a byte offset in all four texts. All offsets count from the start of the whole text, so a span that's counted from the start of a later piece maps to the wrong letters. Boundaries are plain structs of 32 bytes, which you can keep with your files. `map_span` trusts that they're as they were emitted.
+- **Resources.** A normalizer holds only its tables and room for the text's longest cluster so far, and is for one thread at a time. It normalized 100 MB at about 25 MB a second, in 14 MB of memory or less. Running out of memory aborts the process, and so does passing a role or a version that isn't one of the header's constants, unless the call is inside `niqqud_TRY`.
 
 dist/c/niqqud.h documents each type and call.
 

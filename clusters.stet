@@ -13,7 +13,8 @@ import ./versions {
   cluster_starts, comes_after, ended, is_base, is_base_or_vowel, is_edge, lie_at, version_of,
 }
 
-// The next piece of the results. Join the pieces in order to get those of the whole text.
+// The next piece of the results. Join the pieces in order to get those of the whole text. Offsets
+// count from the start of that text, and not of the piece.
 pub data Output {
   marked: Text = "",                // Everything, decomposed and with its marks in order.
   vowels: Text = "",                // The same without accents and joiners.
