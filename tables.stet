@@ -304,8 +304,6 @@ fn one_in_a_cycle(blocked: [Char], parts: Map<Char, List<Char>>) -> Char {
 
   var c = blocked[0]
   for _ in blocked {
-    invariant blocked.has(c)
-
     direct = parts.get(c) else panic("only listed characters are blocked")
     c = direct.first_where(part => blocked.has(part)) else panic("one of its parts blocks it")
   }

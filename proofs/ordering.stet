@@ -182,7 +182,7 @@ pub proof fn neighbors_swap(before: [Char], a: Char, b: Char, after: [Char], tab
   with_a = sorted[..high] + [a] + sorted[high..]
   with_b = sorted[..low] + [b] + sorted[low..]
   prove canonical(before + [b], tables) == with_b
-  prove landing(with_a, b, tables) == low
+  prove landing(with_a, b, tables) == low  // b lands in the same place with or without a.
   prove landing(with_b, a, tables) == high + 1
   prove canonical(before + [a] + [b], tables) == with_a[..low] + [b] + with_a[low..]
   goes_on_alike(before + [a] + [b], before + [b] + [a], after, tables)
@@ -205,7 +205,6 @@ proof fn moves_back(before: [Char], c: Char, passed: [Char], tables: Tables) {
     rest = passed[..passed.size - 1]
     moves_back(before, c, rest, tables)
     neighbors_swap(before + rest, last, c, [], tables)
-    prove before + [c] + passed == before + [c] + rest + [last]
   }
 }
 

@@ -35,7 +35,6 @@ pub proof fn cuts_after(bytes: [u8], first: [Char], second: [Char]) {
 
   if not first.is_empty() {
     width = utf8_width(bytes[0])
-    chars_join(bytes[..width], bytes[width..])
     prove first[0].utf8_size() == width
     cuts_after(bytes[width..], first[1..], second)
     chars_join(bytes[..width], bytes[width..][..at - width])
