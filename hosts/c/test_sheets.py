@@ -11,6 +11,7 @@ PATAH, QAMATS, HOLAM, DAGESH, SHIN_DOT, ETNAHTA = "\u05b7\u05b8\u05b9\u05bc\u05c
 SHALOM = SHIN + QAMATS + SHIN_DOT + LAMED + VAV + HOLAM + FINAL_MEM
 SHALOM_TYPED = SHIN + SHIN_DOT + QAMATS + LAMED + ETNAHTA + VAV + HOLAM + FINAL_MEM
 SHALOM_COMBINED = "\ufb2a" + QAMATS + LAMED + "\ufb4b" + FINAL_MEM
+ALEIKHEM = "\u05e2\u05b2\u05dc\u05b5\u05d9\u05db\u05b6\u05dd"
 
 
 def sheets(sheet, *args):
@@ -80,6 +81,25 @@ class Commands(unittest.TestCase):
 
     def test_emoji_are_not_mistakes(self):
         self.assertEqual(sheets("\u2721\ufe0f 1\ufe0f\u20e3", "check"), (0, ""))
+
+    def test_a_pasted_phrase_is_found(self):
+        sheet = f"\u202b{SHALOM}\u202c \u202b{ALEIKHEM}\u202c"
+        self.assertEqual(sheets(sheet, "find", "bare", "שלום עליכם"), (0, f"3-43 {sheet[1:]}\n"))
+        self.assertEqual(sheets(sheet, "print", "marked"), (0, sheet))
+
+    def test_pasted_words_find_their_match(self):
+        self.assertEqual(sheets(SHALOM, "find", "bare", "\u2067שלום\u2069"), (0, f"0-14 {SHALOM}\n"))
+
+    def test_a_zero_width_space_parts_words_and_a_soft_hyphen_does_not(self):
+        hyphenated, parted = "ירו\u00adשלים", "ירו\u200bשלים"
+        self.assertEqual(sheets(hyphenated, "find", "bare", "ירושלים"), (0, f"0-16 {hyphenated}\n"))
+        self.assertEqual(sheets(parted, "find", "bare", "ירושלים"), (1, ""))
+
+    def test_a_vowel_after_a_direction_control_stays_with_its_letter(self):
+        sheet = BET + "\u202c" + PATAH
+        self.assertEqual(sheets(sheet, "check"), (0, ""))
+        self.assertEqual(sheets(sheet, "print", "vowels"), (0, BET + PATAH))
+        self.assertEqual(sheets(sheet, "find", "bare", BET), (0, f"0-7 {sheet}\n"))
 
     def test_check(self):
         self.assertEqual(sheets(SHALOM_TYPED, "check"), (0, ""))
