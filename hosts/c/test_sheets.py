@@ -36,6 +36,16 @@ def can_mark_hebrew(c):
     return is_mark(c) and name.startswith(("HEBREW", "COMBINING", "VARIATION")) and not name.startswith(scripts)
 
 
+def is_invisible(c):
+    """Whether it only steers how the text around it is laid out. That leaves out the zero-width
+    space, which parts words, and the format characters that are drawn or set off other text."""
+    name = unicodedata.name(c, "")
+    if name.startswith(("ARABIC", "SYRIAC")):
+        return name == "ARABIC LETTER MARK"
+    others = ("ZERO WIDTH SPACE", "MONGOLIAN VOWEL SEPARATOR", "INTERLINEAR ANNOTATION")
+    return unicodedata.category(c) == "Cf" and not name.startswith(others)
+
+
 def is_vowel(c):
     name = unicodedata.name(c)
     return name.startswith("HEBREW POINT") and "METEG" not in name
@@ -135,10 +145,9 @@ class SampleTables(unittest.TestCase):
     """Tries every character of Unicode, so that no entry can be missing, wrong or extra."""
 
     MARKS = {c for c in characters((0, 0xFFFF)) if can_mark_hebrew(c)}
-    JOINERS = {unicodedata.lookup(name) for name in [
-        "COMBINING GRAPHEME JOINER", "ZERO WIDTH NON-JOINER", "ZERO WIDTH JOINER",
-        "LEFT-TO-RIGHT MARK", "RIGHT-TO-LEFT MARK", "ZERO WIDTH NO-BREAK SPACE",
-        "COMBINING ENCLOSING KEYCAP", *(f"VARIATION SELECTOR-{n}" for n in range(1, 17))]}
+    JOINERS = {c for c in characters((0, 0xFFFF)) if is_invisible(c)} | {unicodedata.lookup(name) for name in [
+        "COMBINING GRAPHEME JOINER", "COMBINING ENCLOSING KEYCAP",
+        *(f"VARIATION SELECTOR-{n}" for n in range(1, 17))]}
     LETTERS = {unicodedata.lookup("DOTTED CIRCLE")} | {
         c for c in characters((0, 0x24F), (0x590, 0x5FF), (0x1E00, 0x1EFF))
         if c.isalpha() and unicodedata.name(c).startswith(("HEBREW", "LATIN"))}
@@ -180,6 +189,36 @@ class SampleTables(unittest.TestCase):
 
     def test_marks_are_reported_and_joiners_are_not(self):
         self.assertEqual(self.stranded_after(" ", ""), self.MARKS - self.JOINERS)
+
+
+class Spellings(unittest.TestCase):
+    """Types the same random text in two ways that look alike."""
+
+    def random_text(self, rng):
+        """It's mostly Hebrew, with marks that are often out of order, doubled or stranded."""
+        chars = [c for c in characters((0x591, 0x5F4), (0xFB1D, 0xFB4F)) if unicodedata.category(c) != "Cn"]
+        return "".join(rng.choices(chars + list(f" a\n\u200b{PATAH}{DAGESH}") * 10, k=100_000))
+
+    def reported(self, sheet):
+        """Returns each finding's problem and mark, without its offsets."""
+        return [line.split()[1:3] for line in sheets(sheet, "check")[1].splitlines()]
+
+    def assert_alike(self, first, second, versions):
+        for version in versions:
+            printed = sheets(first, "print", version)
+            self.assertEqual(printed[0], 0)
+            self.assertTrue(sheets(second, "print", version) == printed, f"the {version} versions differ")
+        found = self.reported(first)
+        self.assertEqual({problem for problem, _ in found}, {"doubled", "stranded"})
+        self.assertTrue(self.reported(second) == found, "other marks are reported")
+
+    def test_invisible_characters_change_no_search_version_or_finding(self):
+        rng = random.Random(2)
+        invisible = [c for c in characters((0, 0xFFFF)) if is_invisible(c)]
+        text = self.random_text(rng)
+        gaps = ("".join(rng.choices(invisible, k=rng.randrange(3))) for _ in text)
+        pasted = invisible[0] + "".join(c + gap for c, gap in zip(text, gaps))
+        self.assert_alike(text, pasted, ["vowels", "bare"])
 
 
 class LargeSheets(unittest.TestCase):
