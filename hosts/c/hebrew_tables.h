@@ -63,8 +63,10 @@ static const niqqud_CodeRange hebrew_ranges[] = {
   ACCENT(0x20E9, 0x20E9, 230), ACCENT(0x20EA, 0x20EB, 1), ACCENT(0x20EC, 0x20EF, 220),
   ACCENT(0x20F0, 0x20F0, 230), ACCENT(0xFE20, 0xFE26, 230), ACCENT(0xFE27, 0xFE2D, 220),
 
-  // The grapheme joiner, the zero-width joiners, the direction marks and the byte order mark.
-  JOINER(0x034F, 0x034F), JOINER(0x200C, 0x200F), JOINER(0xFEFF, 0xFEFF),
+  // What a reader can't see: the soft hyphen, the joiners, the direction marks and controls, the
+  // invisible operators and the byte order mark. Not the zero-width space, which parts words.
+  JOINER(0x00AD, 0x00AD), JOINER(0x034F, 0x034F), JOINER(0x061C, 0x061C), JOINER(0x200C, 0x200F),
+  JOINER(0x202A, 0x202E), JOINER(0x2060, 0x2064), JOINER(0x2066, 0x206F), JOINER(0xFEFF, 0xFEFF),
 
   // The variation selectors and the keycap. Emoji put them on symbols, where they aren't mistakes.
   JOINER(0xFE00, 0xFE0F), JOINER(0x20E3, 0x20E3),
