@@ -6,6 +6,7 @@ import unicodedata
 import unittest
 
 BET, SHIN, LAMED, VAV, FINAL_MEM = "בשלום"
+ALEF, YOD, SAMEKH = "איס"
 PATAH, QAMATS, HOLAM, DAGESH, SHIN_DOT, ETNAHTA = "\u05b7\u05b8\u05b9\u05bc\u05c1\u0591"
 
 SHALOM = SHIN + QAMATS + SHIN_DOT + LAMED + VAV + HOLAM + FINAL_MEM
@@ -110,6 +111,17 @@ class Commands(unittest.TestCase):
         self.assertEqual(sheets(sheet, "check"), (0, ""))
         self.assertEqual(sheets(sheet, "print", "vowels"), (0, BET + PATAH))
         self.assertEqual(sheets(sheet, "find", "bare", BET), (0, f"0-7 {sheet}\n"))
+
+    def test_a_yiddish_word_is_found_with_or_without_its_ligature(self):
+        joined, apart = "\u05f0" + ALEF + QAMATS + SAMEKH, VAV + VAV + ALEF + SAMEKH
+        self.assertEqual(sheets(joined, "find", "bare", apart), (0, f"0-8 {joined}\n"))
+        self.assertEqual(sheets(apart, "find", "bare", "\u05f0" + ALEF + SAMEKH), (0, f"0-8 {apart}\n"))
+
+    def test_a_yiddish_ligature_is_one_cluster_whose_marks_follow_its_last_letter(self):
+        for sheet in ["\ufb1f", "\u05f2" + PATAH, YOD + YOD + PATAH]:
+            self.assertEqual(sheets(sheet, "print", "marked"), (0, YOD + YOD + PATAH))
+        self.assertEqual(sheets("\u05f1" + PATAH, "find", "bare", VAV), (0, f"0-4 \u05f1{PATAH}\n"))
+        self.assertEqual(sheets("\u05f0", "find", "bare", VAV), (0, "0-2 \u05f0\n" * 2))
 
     def test_check(self):
         self.assertEqual(sheets(SHALOM_TYPED, "check"), (0, ""))
