@@ -1,6 +1,7 @@
 """Runs the built C caller, whose path is in SHEETS."""
 import os
 import random
+import re
 import subprocess
 import unicodedata
 import unittest
@@ -52,10 +53,25 @@ def is_vowel(c):
     return name.startswith("HEBREW POINT") and "METEG" not in name
 
 
+def named_parts(ligature):
+    """Reads its parts from its name, such as HEBREW LIGATURE YIDDISH DOUBLE VAV."""
+    words = re.sub(r"DOUBLE (\w+)", r"\1 \1", unicodedata.name(ligature)).split()
+    names = (word for word in words if word not in ("HEBREW", "LIGATURE", "YIDDISH"))
+    return "".join(PATAH if name == "PATAH" else unicodedata.lookup(f"HEBREW LETTER {name}") for name in names)
+
+
+# Unicode doesn't decompose them all.
+LIGATURES = {
+    ord(c): named_parts(c) for c in characters((0, 0xFFFF))
+    if unicodedata.name(c, "").startswith("HEBREW LIGATURE")}
+
+
 def decompositions(chars, known):
-    """Returns the parts of each combined character that's built on a known one. Hebrew's wide
-    letters and its ligature count too, though Unicode only calls those compatible."""
-    spelled = ((c, unicodedata.normalize("NFKD" if "\ufb1d" <= c <= "\ufb4f" else "NFD", c)) for c in chars)
+    """Returns the parts of each combined character that's built on a known one. Hebrew's ligatures
+    count too, and so do its wide letters, though Unicode only calls those compatible."""
+    spelled = (
+        (c, unicodedata.normalize("NFKD" if "\ufb1d" <= c <= "\ufb4f" else "NFD", c.translate(LIGATURES)))
+        for c in chars)
     return {c: parts for c, parts in spelled if parts != c and parts[0] in known}
 
 
@@ -145,7 +161,7 @@ class AgainstPython(unittest.TestCase):
         chars = [chr(c) for c in blocks if unicodedata.category(chr(c)) != "Cn" and c != plus_sign]
         text = "".join(random.Random(1).choices(chars + list(" a\n😀"), k=300_000))
 
-        marked = unicodedata.normalize("NFKD", text)
+        marked = unicodedata.normalize("NFKD", text.translate(LIGATURES))
         kept = (c for c in marked if not is_mark(c) or is_vowel(c))
         self.assertTrue(sheets(text, "print", "marked") == (0, marked))
         self.assertTrue(sheets(marked, "print", "marked") == (0, marked))
@@ -231,6 +247,10 @@ class Spellings(unittest.TestCase):
         gaps = ("".join(rng.choices(invisible, k=rng.randrange(3))) for _ in text)
         pasted = invisible[0] + "".join(c + gap for c, gap in zip(text, gaps))
         self.assert_alike(text, pasted, ["vowels", "bare"])
+
+    def test_a_ligature_is_as_good_as_its_letters(self):
+        text = self.random_text(random.Random(3))
+        self.assert_alike(text, text.translate(LIGATURES), ["marked", "vowels", "bare"])
 
 
 class LargeSheets(unittest.TestCase):
