@@ -4,7 +4,7 @@
 - **What counts as a vowel?** The C program's tables decide. The sample tables keep dagesh, rafe and the shin and sin dots in the vowels-only version, and drop meteg with the chanting marks.
 - **Is damaged UTF-8 refused or repaired?** It's refused, with its offset, since a guess could lose a mark. A program that wants to go on can overwrite the bad bytes with `?`, which keeps every offset. If they began in a chunk that was already accepted, it has to reset and push the text again.
 - **Are two different vowels on one letter "doubled"?** No, only the same mark twice is. The lamed of Jerusalem rightly has both patah and hiriq. So a shin with both of its dots isn't reported either.
-- **Which other scripts do the sheets have?** The sample tables only know Hebrew and Latin. An Arabic vowel counts as punctuation, Greek and Cyrillic letters aren't decomposed, and a Russian stress mark is reported as stranded. Nor do the Yiddish ligatures U+05F0 to U+05F2 match the two letters that they look like. More entries in the tables would change each of these.
+- **Which other scripts do the sheets have?** The sample tables only know Hebrew and Latin. An Arabic vowel counts as punctuation, Greek and Cyrillic letters aren't decomposed, and a Russian stress mark is reported as stranded. More entries in the tables would change each of these.
 - **Is a dot on an inverted nun, or a vowel on a no-break space, a mistake?** Both can be meant, but they're reported as stranded, since the sample tables don't list U+05C6 or U+00A0 as letters.
 - **Should a letter with some of its marks find one that has more?** In `sheets find`, that depends on how the marks sort. Bet with patah finds bet with patah and dagesh, but bet with dagesh doesn't. The alternative is to compare whole clusters, or their sets of marks.
 - **Should damaged boundaries be refused?** `map_span` trusts them, so a stored one that's been damaged can give a wrong span, or even a backward one. Checking all of them would make each call take linear time, and still couldn't tell that they belong to an older copy of the sheet.
@@ -18,6 +18,7 @@
 6. The three versions have the same letters, and their offsets stay in step.
 7. It makes no difference where the text is cut into chunks.
 8. Adding a joiner anywhere between the characters of a text never changes its vowels-only or bare version, or which marks are reported.
+9. A word comes out the same whether it's typed with a Yiddish ligature or with its two letters.
 
 ## Other rules
 - No mark is sorted past a character of class 0, such as the grapheme joiner. The vowels-only version drops joiners and then sorts again, so it's the same with or without them.
@@ -28,7 +29,8 @@
 - The sample tables count the marks that all scripts share as accents, so both search versions have e for é.
 - The sample tables' joiners are the invisible U+00AD, U+034F, U+061C, U+200C to U+200F, U+202A to U+202E, U+2060 to U+2064, U+2066 to U+206F and U+FEFF, the variation selectors U+FE00 to U+FE0F, and the emoji keycap. The zero-width space, U+200B, parts words, and every version keeps it.
 - A joiner is highlighted with the character before it, so a match has the direction control that follows it, but not the one that precedes it.
-- A ligature is one cluster, so a match of one of its letters highlights all of it.
+- With the sample tables, all three versions spell U+05F0 as two vavs, U+05F1 as vav and yod, and U+05F2 as two yods, also inside U+FB1F.
+- A ligature is one cluster, and its marks follow its last letter. A match of one of its letters highlights all of it, so a search for one vav prints U+05F0 twice.
 - A combined character takes its roles from its parts, and a role that's listed for it isn't used.
 - Tables are refused for a backward range, overlapping ranges, a code that isn't a character, a character that's decomposed twice or into nothing, or a cycle. For a cycle, the refusal names a character that's in it.
 - A span with no bytes, or one that reaches past the boundaries, is refused. A cluster that a version leaves out maps to an empty span there.

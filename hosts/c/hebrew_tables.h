@@ -1,4 +1,5 @@
-// Sample character tables for Hebrew. The classes and decompositions are Unicode's.
+// Sample character tables for Hebrew, Yiddish and Latin. The classes are Unicode's, and so are the
+// decompositions, except where it says otherwise.
 #ifndef HEBREW_TABLES_H
 #define HEBREW_TABLES_H
 #include "niqqud.h"
@@ -96,6 +97,10 @@ static const niqqud_Decomposition hebrew_decompositions[] = {
   COMBINED(0xFB4B, 0x05D5, 0x05B9), COMBINED(0xFB4C, 0x05D1, 0x05BF),
   COMBINED(0xFB4D, 0x05DB, 0x05BF), COMBINED(0xFB4E, 0x05E4, 0x05BF),
   COMBINED(0xFB4F, 0x05D0, 0x05DC),
+
+  // The Yiddish ligatures look just like their two letters, though Unicode doesn't decompose them.
+  COMBINED(0x05F0, 0x05D5, 0x05D5), COMBINED(0x05F1, 0x05D5, 0x05D9),
+  COMBINED(0x05F2, 0x05D9, 0x05D9),
 
   // A transliterated word has several spellings too.
 #include "latin_decompositions.inc"
