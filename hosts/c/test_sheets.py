@@ -139,6 +139,11 @@ class Commands(unittest.TestCase):
         self.assertEqual(sheets("\u05f1" + PATAH, "find", "bare", VAV), (0, f"0-4 \u05f1{PATAH}\n"))
         self.assertEqual(sheets("\u05f0", "find", "bare", VAV), (0, "0-2 \u05f0\n" * 2))
 
+    def test_an_inverted_nun_carries_marks_and_a_no_break_space_does_not(self):
+        self.assertEqual(sheets("\u05c6\u0307", "check"), (0, ""))
+        self.assertEqual(sheets("\u05c6\u0307\u0307", "check"), (1, "0-6 doubled U+0307 at 4\n"))
+        self.assertEqual(sheets("\u00a0" + PATAH, "check"), (1, "0-4 stranded U+05B7 at 2\n"))
+
     def test_check(self):
         self.assertEqual(sheets(SHALOM_TYPED, "check"), (0, ""))
         self.assertEqual(
