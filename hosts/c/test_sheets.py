@@ -48,6 +48,13 @@ def is_invisible(c):
     return unicodedata.category(c) == "Cf" and not name.startswith(others)
 
 
+def is_shaped_like_a_hebrew_letter(c):
+    """Whether it's named for one, whatever category Unicode gives it."""
+    letters = {unicodedata.name(letter).split()[-1] for letter in characters((0x5D0, 0x5EA))}
+    words = unicodedata.name(c, "").split()
+    return "HEBREW" in words and not is_mark(c) and not letters.isdisjoint(words)
+
+
 def is_vowel(c):
     name = unicodedata.name(c)
     return name.startswith("HEBREW POINT") and "METEG" not in name
@@ -183,7 +190,7 @@ class SampleTables(unittest.TestCase):
         *(f"VARIATION SELECTOR-{n}" for n in range(1, 17))]}
     LETTERS = {unicodedata.lookup("DOTTED CIRCLE")} | {
         c for c in characters((0, 0x24F), (0x590, 0x5FF), (0x1E00, 0x1EFF))
-        if c.isalpha() and unicodedata.name(c).startswith(("HEBREW", "LATIN"))}
+        if is_shaped_like_a_hebrew_letter(c) or c.isalpha() and unicodedata.name(c).startswith("LATIN")}
     ALL = characters((0, 0xD7FF), (0xE000, 0x10FFFF))
     PARTS = decompositions(ALL, LETTERS | MARKS)
 
