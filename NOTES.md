@@ -5,7 +5,6 @@
 - **Is damaged UTF-8 refused or repaired?** It's refused, with its offset, since a guess could lose a mark. A program that wants to go on can overwrite the bad bytes with `?`, which keeps every offset. If they began in a chunk that was already accepted, it has to reset and push the text again.
 - **Are two different vowels on one letter "doubled"?** No, only the same mark twice is. The lamed of Jerusalem rightly has both patah and hiriq. So a shin with both of its dots isn't reported either.
 - **Which other scripts do the sheets have?** The sample tables only know Hebrew and Latin. An Arabic vowel counts as punctuation, Greek and Cyrillic letters aren't decomposed, and a Russian stress mark is reported as stranded. More entries in the tables would change each of these.
-- **Is a dot on an inverted nun, or a vowel on a no-break space, a mistake?** Both can be meant, but they're reported as stranded, since the sample tables don't list U+05C6 or U+00A0 as letters.
 - **Should a letter with some of its marks find one that has more?** In `sheets find`, that depends on how the marks sort. Bet with patah finds bet with patah and dagesh, but bet with dagesh doesn't. The alternative is to compare whole clusters, or their sets of marks.
 - **Should damaged boundaries be refused?** `map_span` trusts them, so a stored one that's been damaged can give a wrong span, or even a backward one. Checking all of them would make each call take linear time, and still couldn't tell that they belong to an older copy of the sheet.
 
@@ -25,6 +24,7 @@
 - Doubled and stranded marks are reported, and never removed or mended.
 - Each repeat of a mark on one letter is a finding, even with other marks or a joiner between.
 - A mark is stranded if the last character before it, marks and joiners aside, isn't a letter. It's not also reported as doubled. A joiner is never reported.
+- With the sample tables, the inverted nun (U+05C6) and the dotted circle (U+25CC) carry marks as letters do. A mark on a no-break space is stranded, since a lesson can use the dotted circle.
 - Stranded marks are highlighted with the space or other character before them. At the start of a text, they're a cluster by themselves.
 - The sample tables count the marks that all scripts share as accents, so both search versions have e for é.
 - The sample tables' joiners are the invisible U+00AD, U+034F, U+061C, U+200C to U+200F, U+202A to U+202E, U+2060 to U+2064, U+2066 to U+206F and U+FEFF, the variation selectors U+FE00 to U+FE0F, and the emoji keycap. The zero-width space, U+200B, parts words, and every version keeps it.

@@ -13,8 +13,9 @@
   {code, {(const uint32_t[]){__VA_ARGS__}, COUNT(((const uint32_t[]){__VA_ARGS__}))}}
 
 static const niqqud_CodeRange hebrew_ranges[] = {
-  // Hebrew and Yiddish letters, and the dotted circle on which a lesson shows a mark by itself.
-  LETTER(0x05D0, 0x05EA), LETTER(0x05EF, 0x05F2), LETTER(0x25CC, 0x25CC),
+  // Hebrew and Yiddish letters, the inverted nun, which some editions dot, and the dotted circle on
+  // which a lesson shows a mark by itself.
+  LETTER(0x05D0, 0x05EA), LETTER(0x05EF, 0x05F2), LETTER(0x05C6, 0x05C6), LETTER(0x25CC, 0x25CC),
 
   // Latin letters, for transliteration.
   LETTER('A', 'Z'), LETTER('a', 'z'), LETTER(0x00C0, 0x00D6), LETTER(0x00D8, 0x00F6),
