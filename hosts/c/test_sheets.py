@@ -157,6 +157,10 @@ class Commands(unittest.TestCase):
             sheets(f"\ufb31{DAGESH} {PATAH}", "check"),
             (1, "0-5 doubled U+05BC at 3\n5-8 stranded U+05B7 at 6\n"))
 
+    def test_bad_utf8_is_blamed_on_the_text_that_has_it(self):
+        self.assertEqual(sheets("ab", "find", "bare", b"a\xff"), (2, "bad UTF-8 at byte 1 of the words\n"))
+        self.assertEqual(sheets(b"a\xff", "find", "bare", "a"), (2, "bad UTF-8 at byte 1\n"))
+
     def test_trouble(self):
         self.assertEqual(sheets(b"ab\xff", "check"), (2, "bad UTF-8 at byte 2\n"))
         self.assertEqual(sheets(b"ab\xd7", "check"), (2, "bad UTF-8 at byte 2\n"))
