@@ -1,4 +1,5 @@
 """Runs the built C caller, whose path is in SHEETS."""
+import itertools
 import os
 import random
 import re
@@ -183,6 +184,23 @@ class AgainstPython(unittest.TestCase):
         self.assertTrue(sheets(marked, "print", "marked") == (0, marked))
         self.assertTrue(sheets(text, "print", "vowels") == (0, unicodedata.normalize("NFD", "".join(kept))))
         self.assertTrue(sheets(text, "print", "bare") == (0, "".join(c for c in marked if not is_mark(c))))
+
+    def test_damage_is_reported_where_it_is(self):
+        """The words are read first, so they're blamed if both texts are damaged."""
+        rng = random.Random(4)
+        damages = [b"", b"\xff", b"\x80", b"\xc0\x80", b"\xed\xa0\x80", b"\xd7", b"\xf0\x9f\x98"]
+
+        def text_with(damage, ending):
+            return "".join(rng.choices(f"a{BET}{PATAH}😀", k=rng.randrange(9))).encode() + damage + ending
+
+        for in_words, in_sheet, ending in itertools.product(damages, damages, [b"", b"a"]):
+            words, sheet = b"a" + text_with(in_words, ending), text_with(in_sheet, ending)
+            if in_words or in_sheet:
+                damaged, blame = (words, " of the words") if in_words else (sheet, "")
+                with self.assertRaises(UnicodeDecodeError) as refusal:
+                    damaged.decode()
+                message = f"bad UTF-8 at byte {refusal.exception.start}{blame}\n"
+                self.assertEqual(sheets(sheet, "find", "bare", words), (2, message))
 
 
 class SampleTables(unittest.TestCase):
