@@ -35,3 +35,4 @@
 - Tables are refused for a backward range, overlapping ranges, a code that isn't a character, a character that's decomposed twice or into nothing, or a cycle. For a cycle, the refusal names a character that's in it.
 - A span with no bytes, or one that reaches past the boundaries, is refused. A cluster that a version leaves out maps to an empty span there.
 - `sheets find` matches bytes, so matches may overlap, and a last letter matches one that has further marks after those asked for.
+- `sheets` says `bad UTF-8 at byte N` of a damaged sheet, and adds `of the words` for damaged words. If both are damaged, it names the words.

@@ -43,9 +43,12 @@ static niqqud_Text text_of(const niqqud_Output *output, niqqud_Version version) 
   return version == niqqud_Version_vowels ? output->vowels : output->bare;
 }
 
-static niqqud_Output accepted(niqqud_OutputOrBadUtf8 result) {
+typedef enum { IN_SHEET, IN_WORDS } Source;
+
+static niqqud_Output accepted(Source source, niqqud_OutputOrBadUtf8 result) {
   if (result.kind == niqqud_OutputOrBadUtf8_ok) return result.ok;
-  fprintf(stderr, "bad UTF-8 at byte %" PRId64 "\n", result.failed.offset);
+  fprintf(stderr, "bad UTF-8 at byte %" PRId64 "%s\n", result.failed.offset,
+          source == IN_WORDS ? " of the words" : "");
   exit(EXIT_TROUBLE);
 }
 
@@ -67,7 +70,7 @@ static bool read_next(Reader *reader, niqqud_Output *output) {
   if (reader->original) append(reader->original, chunk, size);
 
   reader->is_finished = size == 0;
-  *output = accepted(reader->is_finished
+  *output = accepted(IN_SHEET, reader->is_finished
     ? niqqud_Normalizer_finish(reader->normalizer)
     : niqqud_Normalizer_push(reader->normalizer, (niqqud_Bytes){chunk, size}));
   return true;
@@ -102,8 +105,8 @@ static Buffer normalize_words(niqqud_Normalizer *normalizer, niqqud_Version vers
                               const char *words) {
   niqqud_Bytes bytes = {(const uint8_t *)words, strlen(words)};
   niqqud_Output outputs[2];
-  outputs[0] = accepted(niqqud_Normalizer_push(normalizer, bytes));
-  outputs[1] = accepted(niqqud_Normalizer_finish(normalizer));
+  outputs[0] = accepted(IN_WORDS, niqqud_Normalizer_push(normalizer, bytes));
+  outputs[1] = accepted(IN_WORDS, niqqud_Normalizer_finish(normalizer));
 
   Buffer normalized = {0};
   for (size_t i = 0; i < COUNT(outputs); i++) {
