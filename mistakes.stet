@@ -1,5 +1,7 @@
 // Says what should be reported of a whole text, with no thought of chunks. Only claims use this.
 
+part proofs/mistakes
+
 import ./findings { Finding, Problem }
 import ./tables { Tables }
 import ./utf8 { size_of }

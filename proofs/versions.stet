@@ -105,6 +105,25 @@ pub proof fn marks_can_swap(
   thins_out(before + [b, a] + after, tables)
 }
 
+// Adding a joiner anywhere changes neither of the search versions.
+pub proof fn joiners_are_dropped(
+  before: [Char],
+  joiner: Char,
+  after: [Char],
+  version: Version,
+  tables: Tables,
+) {
+  require version is :vowels | :bare
+  require tables.role(joiner) is :joiner, tables.parts(joiner) == [joiner]
+  claim version_of(before + [joiner] + after, version, tables)
+    == version_of(before + after, version, tables)
+
+  left = tables.decomposed(before)
+  right = tables.decomposed(after)
+  prove tables.decomposed(before + [joiner] + after) == left + [joiner] + right
+  prove tables.decomposed(before + after) == left + right
+}
+
 pub proof fn plain_text_stays(chars: [Char], tables: Tables) {
   require every c in chars { tables.expansion(c) is none }
   claim tables.decomposed(chars) == chars
