@@ -72,7 +72,7 @@ These hold for any tables and any text, however it's cut into chunks, once the p
 - **A text** is accepted exactly when it's valid UTF-8. A refusal gives the offset of the first bad character, and changes nothing. A push holds back only the last cluster, and a character that's cut off.
 - **The fully marked version** is the decomposed text with its marks sorted by class. No mark is lost, none moves to another letter, and marks of the same class keep their order. If it's normalized again, it's accepted and comes out the same.
 - **The vowels-only version** is the decomposed text without accents and joiners, sorted in the same way. **The bare version** is the decomposed text without any marks. All three have the same letters, spaces and punctuation.
-- **Spelling.** No version changes if a combined character is replaced by its parts, or if two neighboring marks are swapped whose classes differ and aren't 0.
+- **Spelling.** No version changes if a combined character is replaced by its parts, or if two neighboring marks are swapped whose classes differ and aren't 0. A combined character and its parts also have the same marks reported.
 - **Joiners.** Adding one anywhere between the characters of a text changes neither the vowels-only nor the bare version, nor which marks are reported, as what, and in what order. Only their offsets move.
 - **Boundaries** lie at the start of each cluster and at the end of the text, and nowhere else. Their offsets are right in the original and in all three versions.
 - **Mapping.** Given all of a text's boundaries, any range that has bytes and lies inside a version is mapped to just the clusters that it touches. So it has whole letters with all their marks, and the bytes there are what those clusters become in that version. Any other range is refused, with the right reason.

@@ -23,6 +23,15 @@ pub proof fn joiners_are_ignored(before: [Char], joiner: Char, after: [Char], ta
   reports_skip_joiner(left, joiner, right, tables)
 }
 
+// Nor does typing a combined character, such as a ligature, in place of its parts.
+pub proof fn parts_are_reported_alike(before: [Char], c: Char, after: [Char], tables: Tables) {
+  claim reported(before + [c] + after, tables) == reported(before + tables.parts(c) + after, tables)
+
+  versions.plain_text_stays(tables.parts(c), tables)
+  only_parts_matter(before + [c] + after, tables)
+  only_parts_matter(before + tables.parts(c) + after, tables)
+}
+
 // What's reported of a decomposed text, with no thought of clusters.
 spec fn reports_in(parts: [Char], tables: Tables) -> [Report] {
   mark = parts.last() else return []
