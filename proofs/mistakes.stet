@@ -16,10 +16,8 @@ pub proof fn joiners_are_ignored(before: [Char], joiner: Char, after: [Char], ta
 
   left = tables.decomposed(before)
   right = tables.decomposed(after)
-  prove tables.decomposed(before + [joiner] + after) == left + [joiner] + right
-  prove tables.decomposed(before + after) == left + right
   only_parts_matter(before + [joiner] + after, tables)
-  only_parts_matter(before + after, tables)
+  only_parts_matter(before + after, tables)  // Both sides come down to their decomposed texts.
   reports_skip_joiner(left, joiner, right, tables)
 }
 

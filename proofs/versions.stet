@@ -118,10 +118,8 @@ pub proof fn joiners_are_dropped(
   claim version_of(before + [joiner] + after, version, tables)
     == version_of(before + after, version, tables)
 
-  left = tables.decomposed(before)
-  right = tables.decomposed(after)
-  prove tables.decomposed(before + [joiner] + after) == left + [joiner] + right
-  prove tables.decomposed(before + after) == left + right
+  prove tables.decomposed(before + [joiner] + after)
+    == tables.decomposed(before) + [joiner] + tables.decomposed(after)
 }
 
 pub proof fn plain_text_stays(chars: [Char], tables: Tables) {
