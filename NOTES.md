@@ -1,12 +1,7 @@
 # Notes
 
 ## Open questions
-- **What counts as a vowel?** The C program's tables decide. The sample tables keep dagesh, rafe and the shin and sin dots in the vowels-only version, and drop meteg with the chanting marks.
-- **Is damaged UTF-8 refused or repaired?** It's refused, with its offset, since a guess could lose a mark. A program that wants to go on can overwrite the bad bytes with `?`, which keeps every offset. If they began in a chunk that was already accepted, it has to reset and push the text again.
-- **Are two different vowels on one letter "doubled"?** No, only the same mark twice is. The lamed of Jerusalem rightly has both patah and hiriq. So a shin with both of its dots isn't reported either.
-- **Which other scripts do the sheets have?** The sample tables only know Hebrew and Latin. An Arabic vowel counts as punctuation, Greek and Cyrillic letters aren't decomposed, and a Russian stress mark is reported as stranded. More entries in the tables would change each of these.
-- **Should a letter with some of its marks find one that has more?** In `sheets find`, that depends on how the marks sort. Bet with patah finds bet with patah and dagesh, but bet with dagesh doesn't. The alternative is to compare whole clusters, or their sets of marks.
-- **Should damaged boundaries be refused?** `map_span` trusts them, so a stored one that's been damaged can give a wrong span, or even a backward one. Checking all of them would make each call take linear time, and still couldn't tell that they belong to an older copy of the sheet.
+None.
 
 ## Rules that always hold
 1. The fully marked version never loses a mark, and no mark moves to another letter.
@@ -20,8 +15,11 @@
 9. A word comes out the same whether it's typed with a Yiddish ligature or with its two letters.
 
 ## Other rules
+- The C program's tables decide what a vowel is. The sample tables keep dagesh, rafe and the shin and sin dots in the vowels-only version, and drop meteg with the chanting marks.
+- Damaged UTF-8 is refused and never repaired, since a guess could lose a mark.
 - No mark is sorted past a character of class 0, such as the grapheme joiner. The vowels-only version drops joiners and then sorts again, so it's the same with or without them.
 - Doubled and stranded marks are reported, and never removed or mended.
+- Only the same mark twice is doubled. The lamed of Jerusalem rightly has both patah and hiriq, and a shin with both of its dots isn't reported either.
 - Each repeat of a mark on one letter is a finding, even with other marks or a joiner between.
 - A mark is stranded if the last character before it, marks and joiners aside, isn't a letter. It's not also reported as doubled. A joiner is never reported.
 - With the sample tables, the inverted nun (U+05C6) and the dotted circle (U+25CC) carry marks as letters do. A mark on a no-break space is stranded, since a lesson can use the dotted circle.
@@ -34,5 +32,5 @@
 - A combined character takes its roles from its parts, and a role that's listed for it isn't used.
 - Tables are refused for a backward range, overlapping ranges, a code that isn't a character, a character that's decomposed twice or into nothing, or a cycle. For a cycle, the refusal names a character that's in it.
 - A span with no bytes, or one that reaches past the boundaries, is refused. A cluster that a version leaves out maps to an empty span there.
-- `sheets find` matches bytes, so matches may overlap, and a last letter matches one that has further marks after those asked for.
+- `sheets find` matches bytes, so matches may overlap, and a last letter matches one that has further marks after those asked for. So bet with patah finds bet with patah and dagesh, but bet with dagesh doesn't, since the patah sorts first.
 - `sheets` says `bad UTF-8 at byte N` of a damaged sheet, and adds `of the words` for damaged words. If both are damaged, it names the words.

@@ -58,10 +58,11 @@ int main(void) {
 }
 ```
 
-- **Tables.** `Normalizer_new` takes your ranges of letters, vowels, accents and joiners, with the marks' classes, and your decompositions. The library has none of its own. A mark that you don't list is treated like punctuation. hosts/c/hebrew_tables.h is a sample, for Hebrew and for Latin transliteration.
+- **Tables.** `Normalizer_new` takes your ranges of letters, vowels, accents and joiners, with the marks' classes, and your decompositions. The library has none of its own. A mark that you don't list is treated like punctuation. hosts/c/hebrew_tables.h is a sample, whose search versions drop direction controls and soft hyphens, so that pasted text is found. When your tables change, normalize again whatever you've indexed.
+- **Scripts.** The sample tables cover Hebrew, Yiddish and Latin, and no other script. So an Arabic vowel counts as punctuation, Greek and Cyrillic letters aren't decomposed, and a Russian stress mark is reported as stranded.
 - **Pushing.** A chunk may end anywhere. Each `push`, and then `finish`, returns the next piece of the three versions, their boundaries and the findings. Join the pieces, and drop each output. Texts have no zero byte after them.
-- **Bad UTF-8** is refused with its offset, and the call changes nothing. `Normalizer_reset` abandons that text.
-- **Mapping.** A *cluster* is a letter, or any other character that isn't a mark, with the marks that follow it. A boundary is a place between clusters, as a byte offset in all four texts. All offsets count from the start of the whole text, so a span that's counted from the start of a later piece maps to the wrong letters. Boundaries are plain structs of 32 bytes, which you can keep with your files. `map_span` trusts that they're as they were emitted.
+- **Bad UTF-8** is refused with its offset, and the call changes nothing. `Normalizer_reset` abandons that text. To go on instead, overwrite the bad bytes with `?`, which keeps every offset. If they began in a chunk that was already accepted, reset and push the text again.
+- **Mapping.** A *cluster* is a letter, or any other character that isn't a mark, with the marks that follow it. A boundary is a place between clusters, as a byte offset in all four texts. All offsets count from the start of the whole text, so a span that's counted from the start of a later piece maps to the wrong letters. Boundaries are plain structs of 32 bytes, which you can keep with your files. `map_span` trusts that they're as they were emitted, so a damaged one can give a wrong span, or even a backward one.
 - **Resources.** A normalizer holds only its tables and room for the text's longest cluster so far, and is for one thread at a time. It normalized 100 MB at about 25 MB a second, in 14 MB of memory or less. Running out of memory aborts the process, and so does passing a role or a version that isn't one of the header's constants, unless the call is inside `niqqud_TRY`.
 
 dist/c/niqqud.h documents each type and call.
@@ -73,7 +74,7 @@ These hold for any tables and any text, however it's cut into chunks, once the p
 - **The fully marked version** is the decomposed text with its marks sorted by class. No mark is lost, none moves to another letter, and marks of the same class keep their order. If it's normalized again, it's accepted and comes out the same.
 - **The vowels-only version** is the decomposed text without accents and joiners, sorted in the same way. **The bare version** is the decomposed text without any marks. All three have the same letters, spaces and punctuation.
 - **Spelling.** No version changes if a combined character is replaced by its parts, or if two neighboring marks are swapped whose classes differ and aren't 0. A combined character and its parts also have the same marks reported.
-- **Joiners.** Adding one anywhere between the characters of a text changes neither the vowels-only nor the bare version, nor which marks are reported, as what, and in what order. Only their offsets move.
+- **Joiners.** Adding one anywhere between the characters of a text doesn't change the vowels-only or the bare version. The same marks are still reported as doubled or stranded, in the same order. Which characters are joiners is up to the tables.
 - **Boundaries** lie at the start of each cluster and at the end of the text, and nowhere else. Their offsets are right in the original and in all three versions.
 - **Mapping.** Given all of a text's boundaries, any range that has bytes and lies inside a version is mapped to just the clusters that it touches. So it has whole letters with all their marks, and the bytes there are what those clusters become in that version. Any other range is refused, with the right reason.
 - **Findings.** Each doubled or stranded mark is reported once, in order, with its offset and its whole cluster. Nothing else is reported.
@@ -84,6 +85,6 @@ The proofs stop at the Stet functions that C calls. They assume the claims of St
 ## What's only tested
 - Which fault and code point are named when tables are refused.
 - The C interface and `sheets`, including how it joins the pieces and searches them. They're run on half a million words, on a letter with three million marks and on a chunk of 6 MB.
-- The sample tables. Every character's role and parts, and the order of every pair of marks, are compared with Python's Unicode data.
+- The sample tables. Every character's role and parts, and the order of every pair of marks, are compared with Python's Unicode data. That includes which invisible characters are joiners, and which letters a Yiddish ligature stands for.
 
 The library is also compared with a plain model that shares no code with it or its claims, on generated tables and text.
