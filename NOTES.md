@@ -13,6 +13,10 @@ None.
 7. It makes no difference where the text is cut into chunks.
 8. Adding a joiner anywhere between the characters of a text never changes its vowels-only or bare version, or which marks are reported.
 9. A word comes out the same whether it's typed with a Yiddish ligature or with its two letters.
+10. A search reports exactly the matches that the rules below describe, wherever the chunks are cut.
+11. Taking marks off the words never loses a match.
+12. Every match highlights whole letters with all their marks.
+13. A search's memory depends on the words and the longest cluster, and not on the sheet's length.
 
 ## Other rules
 - The C program's tables decide what a vowel is. The sample tables keep dagesh, rafe and the shin and sin dots in the vowels-only version, and drop meteg with the chanting marks.
@@ -34,3 +38,17 @@ None.
 - A span with no bytes, or one that reaches past the boundaries, is refused. A cluster that a version leaves out maps to an empty span there.
 - `sheets find` matches bytes, so matches may overlap, and a last letter matches one that has further marks after those asked for. So bet with patah finds bet with patah and dagesh, but bet with dagesh doesn't, since the patah sorts first.
 - `sheets` says `bad UTF-8 at byte N` of a damaged sheet, and adds `of the words` for damaged words. If both are damaged, it names the words.
+
+### Searching
+- The words and the sheet are both decomposed, and their joiners and stranded marks are ignored. Their letters and other characters must then agree, one for one.
+- A letter of the sheet must have every mark that the words give it, in any order, and may have more. A mark that the words repeat counts once.
+- Any run of gaps in the words matches any whole run of gaps in the sheet. A gap matches nothing else, and is never skipped. Gaps at either end of the words are dropped.
+- The characters of a group count as the same. Gaps and groups affect only the search, and not the versions, the findings or `sheets find`.
+- For whole words, the sheet mustn't have a letter just before or after the match, marks and joiners aside. Half of a ligature is such a letter. That holds even if the words begin or end with punctuation.
+- A match runs from the start of its first cluster to the end of its last. Matches may overlap. They come in order of start and then of end, and no range comes twice.
+- Words with nothing left to match are refused.
+- The gaps and groups are refused, naming the code, if one isn't a character, appears twice, is a combined character or a joiner, or is a letter or mark among the gaps. A code that's both a gap and in a group appears twice. Either list may be empty, and so may a group.
+- A group can't mix letters, vowels, accents and other characters, though its marks may differ in class. The refusal names the first code that's unlike the group's first.
+- The sample gaps are space, tab, CR, LF, U+00A0, U+2002 to U+200B, U+202F, U+2010 to U+2014, maqaf, paseq, sof pasuq, and `- , . : ; ? !`.
+- The sample groups are gershayim with `"`, U+201C and U+201D; geresh with `'`, U+2018 and U+2019; qamats with qamats qatan; holam with U+05BA; and each of A to Z with its small letter.
+- `sheets search` prints each CR and LF of a match as a space. For refused words it says `nothing to search for`. Like `find`, it prints no match of a damaged sheet.
