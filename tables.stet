@@ -26,7 +26,17 @@ pub data CodeRange { first: u32, last: u32, role: Role }
 // Says that a combined character stands for its parts, which may be combined characters too.
 pub data Decomposition { code: u32, parts: [u32] }
 
-pub type TableFault = not_a_character | backward_range | listed_twice | no_parts | endless
+// Only a search's gaps and groups can have the last four.
+pub type TableFault =
+  | not_a_character
+  | backward_range
+  | listed_twice
+  | no_parts
+  | endless
+  | combined_character
+  | joiner
+  | letter_or_mark_as_gap
+  | mixed_group
 
 // Why the tables were refused, and the code point at which to look.
 pub data BadTable { fault: TableFault, code: u32 }
@@ -145,7 +155,7 @@ pub spec fn Tables.parts(self, c: Char) -> [Char] {
 
 pub spec fn Tables.decomposed(self, chars: [Char]) -> [Char] { chars.flat_map(c => @parts(c)) }
 
-fn character(code: u32) -> Char {
+pub fn character(code: u32) -> Char {
   Char.of(code) else fail BadTable { fault: :not_a_character, code }
 }
 

@@ -84,6 +84,7 @@ fn is_at_fault(refusal: BadTable, ranges: [CodeRange], entries: [Decomposition])
     }
     :no_parts => entries.any(entry => entry.code == code and entry.parts.is_empty())
     :endless => leads_to(code, code, entries.size, entries)
+    :combined_character | :joiner | :letter_or_mark_as_gap | :mixed_group => false
   }
 }
 
