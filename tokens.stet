@@ -1,0 +1,57 @@
+// Breaks text into tokens, which are what a search compares one for one.
+
+import ./alphabet { Alphabet }
+
+// A letter or another character is held as the leader of its group.
+pub type Base = gap | letter(Char) | other(Char)
+
+// A letter with its marks, a whole run of gaps, or any other character that isn't a mark.
+pub data Token {
+  base: Base,
+  marks: List<Char> = [],  // Their leaders, each once.
+}
+
+// Returns the tokens of the words, without the gaps at either end.
+pub fn tokenize_words(words: Str, alphabet: Alphabet) -> List<Token> {
+  var tokens = List<Token>()
+  for c in words.chars { add_char(edit tokens, c, alphabet) }
+
+  if tokens.last()?.base == :gap { _ = tokens.pop() }
+  if tokens.first()?.base == :gap { _ = tokens.remove(0) }
+  tokens
+}
+
+// Adds the next character of a text, which may change the last token but no earlier one.
+pub fn add_char(edit tokens: List<Token>, c: Char, alphabet: Alphabet) {
+  if alphabet.tables.expansion(c) is some(parts) {
+    for part in parts { add_part(edit tokens, part, alphabet) }
+  } else {
+    add_part(edit tokens, c, alphabet)
+  }
+}
+
+fn add_part(edit tokens: List<Token>, c: Char, alphabet: Alphabet) {
+  match alphabet.tables.role(c) {
+    :letter => tokens.push(Token { base: :letter(alphabet.leader(c)) })
+    :other if alphabet.is_gap(c) => {
+      if tokens.last()?.base != :gap { tokens.push(Token { base: :gap }) }
+    }
+    :other => tokens.push(Token { base: :other(alphabet.leader(c)) })
+    :vowel(_) | :accent(_) => {
+      if is_letter_at(tokens, tokens.size - 1) {
+        tokens[tokens.size - 1].marks.push_unique(alphabet.leader(c))
+      }
+    }
+    :joiner => {}
+  }
+}
+
+// It's false if the index is past either end.
+pub fn is_letter_at(tokens: [Token], at: Int) -> Bool {
+  tokens.get(at) is some(token) and token.base is :letter(_)
+}
+
+// Whether this token of the sheet will do for that one of the words.
+pub fn Token.satisfies(self, wanted: Token) -> Bool {
+  @base == wanted.base and wanted.marks.all(mark => @marks.has(mark))
+}
