@@ -1,14 +1,17 @@
 // Puts the combining marks of streaming text in a consistent order.
 
-part proofs/niqqud, proofs/highlighting
+part searcher, proofs/niqqud, proofs/highlighting
 
 must only panic explicitly
 
+import ./alphabet { Alphabet, Group }
 import ./clusters { Output, Progress }
 import ./mistakes { findings_in, listed }
 import ./offsets { Boundary, Span, Version, advanced, map_span }
 import ./ordering { canonical }
+import ./search { Query, Scan, Scope }
 import ./tables { BadTable, CodeRange, Decomposition, Tables, are_valid }
+import ./tokens { tokenize_words }
 import ./utf8 {
   begins_utf8, chars_join, chars_of, is_left_over, lists_its_chars, size_of, stops_being_utf8,
   valid_size, whole_chars,

@@ -1,7 +1,10 @@
 // What the tests share. Marks are spelled by name, since an editor may reorder literal ones.
 
+import ./alphabet { Group }
 import ./clusters { Output }
-import ./niqqud { Normalizer }
+import ./niqqud { Normalizer, Searcher }
+import ./offsets { Span }
+import ./search { Scope }
 import ./tables { CodeRange, Decomposition, Role, Tables }
 
 pub const alef = 'א'
@@ -72,4 +75,16 @@ fn append(edit whole: Output, next: Output) {
   whole.bare += next.bare
   whole.boundaries += next.boundaries
   whole.findings += next.findings
+}
+
+pub fn hebrew_searcher(words: [u8], scope: Scope = :anywhere) -> Searcher {
+  groups = [Group { codes: ['x', 'y'] }, Group { codes: [u32(etnahta), u32(munah)] }]
+  Searcher.new(ranges, decompositions, [' ', '-', '\n'], groups, words, scope)
+}
+
+// Pushes a whole sheet in chunks, finishes it, and joins the matches.
+pub fn search_all(edit searcher: Searcher, sheet: [u8], chunk_size: Size = 1000) -> List<Span> {
+  var found = List<Span>()
+  for chunk in sheet.chunks(chunk_size) { found += searcher.push(chunk) }
+  found + searcher.finish()
 }
