@@ -2,11 +2,13 @@
 // text.
 
 import random
+import ./alphabet as search_alphabet { Group }
 import ./clusters { Output }
 import ./findings { Finding }
-import ./niqqud { Normalizer }
+import ./niqqud { Normalizer, Searcher }
 import ./offsets { Boundary, Span, Version, map_span }
-import ./samples { normalize }
+import ./samples { normalize, search_all }
+import ./search { Scope }
 import ./tables { CodeRange, Decomposition, Role }
 
 // With few characters and classes, marks often tie and repeat. The last is in no range.
@@ -187,4 +189,165 @@ test "any bytes are either accepted, or refused where they stop being UTF-8" (
 
   expect longest == bytes.size
   expect output.boundaries[output.boundaries.size - 1].original == bytes.size
+}
+
+// The gaps and groups of a search.
+type Lists { gaps: List<Char> = [], groups: List<List<Char>> = [] }
+
+fn kind_of(role: Role) -> Role {
+  match role {
+    :vowel(_) => :vowel(0)
+    :accent(_) => :accent(0)
+    else => role
+  }
+}
+
+fn Model.random_lists(self, edit rng: random.Rng) -> Lists {
+  var lists = Lists {}
+  for c in alphabet {
+    if @parts.has(c) or @role(c) is :joiner { continue }
+    if @role(c) is :other and rng.below(2) == 0 {
+      lists.gaps.push(c)
+    } else if rng.below(2) == 0
+        and lists.groups.find_where(group => kind_of(@role(group[0])) == kind_of(@role(c)))
+          is some(at) {
+      lists.groups[at].push(c)
+    } else if rng.below(2) == 0 {
+      lists.groups.push([c])
+    }
+  }
+
+  lists
+}
+
+fn Model.searcher(self, lists: Lists, words: [Char], scope: Scope) -> Searcher {
+  ranges = @roles.map((c, role) => CodeRange { first: u32(c), last: u32(c), role })
+  codes = @parts.map((c, parts) => (u32(c), parts.map(part => u32(part))))
+  groups = lists.groups.map(group => group.map(c => u32(c)))
+  Searcher.new(
+    ranges,
+    codes.map(each => Decomposition { code: each.0, parts: each.1 }),
+    lists.gaps.map(c => u32(c)),
+    groups.map(group => Group { codes: group }),
+    text_of(words),
+    scope,
+  )
+}
+
+fn Lists.are_alike(self, a: Char, b: Char) -> Bool {
+  a == b or @groups.any(group => group.has(a) and group.has(b))
+}
+
+// A letter or another character of a decomposed text.
+type Item { c: Char, marks: List<Char> = [], cluster: Span }
+
+fn Model.items(self, chars: [Char]) -> List<Item> {
+  boundaries = @output(chars).boundaries
+  var items = List<Item>()
+  for at, original in chars {
+    offset = text_of(chars[..at]).size
+    cluster = covering(boundaries, Span { start: offset, end: offset + 1 }, :original)
+    for c in @decomposed([original]) {
+      if @is_base(c) {
+        items.push(Item { c, cluster })
+      } else if @role(c) is not :joiner and @has_letter_at(items, items.size - 1) {
+        items[items.size - 1].marks.push(c)
+      }
+    }
+  }
+
+  items
+}
+
+fn Model.has_letter_at(self, items: [Item], at: Int) -> Bool {
+  0 <= at < items.size and @role(items[at].c) is :letter
+}
+
+fn Lists.past_gaps(self, items: [Item], from: Int) -> Int {
+  var at = from
+  while at < items.size and @gaps.has(items[at].c) { at += 1 }
+  at
+}
+
+// Walks along both texts. Returns where the words end in the sheet, if they start at `first`.
+fn Lists.end_of_match(self, words: [Item], sheet: [Item], first: Int) -> Int? {
+  var i = @past_gaps(words, 0), j = first
+  while @past_gaps(words, i) < words.size {
+    if @gaps.has(words[i].c) {
+      if @past_gaps(sheet, j) == j { return none }
+      i = @past_gaps(words, i)
+      j = @past_gaps(sheet, j)
+    }
+
+    found = try sheet.get(j)
+    if not @are_alike(words[i].c, found.c) { return none }
+    if not words[i].marks.all(a => found.marks.any(b => @are_alike(a, b))) { return none }
+    i += 1
+    j += 1
+  }
+
+  j
+}
+
+fn Model.matches(self, lists: Lists, words: [Char], sheet: [Char], scope: Scope) -> List<Span> {
+  wanted = @items(words)
+  items = @items(sheet)
+  var found = List<Span>()
+  for first in 0..items.size {
+    end = lists.end_of_match(wanted, items, first) else continue
+    if scope is :whole and (@has_letter_at(items, first - 1) or @has_letter_at(items, end)) {
+      continue
+    }
+
+    found.push_unique(Span { start: items[first].cluster.start, end: items[end - 1].cluster.end })
+  }
+
+  found.sorted_by(span => (span.start, span.end))
+}
+
+// Random words would seldom match, so these are a piece of the sheet with a few changes.
+fn random_words(edit rng: random.Rng, sheet: [Char]) -> List<Char> {
+  var words = List<Char>()
+  for c in sheet[rng.below(sheet.size)..].first_items(1 + rng.below(7)) {
+    if rng.below(8) > 0 { words.push(c) }
+    if rng.below(8) == 0 { words += random_chars(edit rng, 1, alphabet) }
+  }
+
+  words
+}
+
+test "a search agrees with the model, however the sheet is cut" (seed: u32, scope: Scope) {
+  var rng = random.new(seed)
+  for _ in 0..5 {
+    model = random_model(edit rng)
+    lists = model.random_lists(edit rng)
+    choices = random_chars(edit rng, 2 + rng.below(8), alphabet)
+    sheet = random_chars(edit rng, 1 + rng.below(30), choices)
+    words = random_words(edit rng, sheet)
+    if model.items(words).all(item => lists.gaps.has(item.c)) {
+      expect model.searcher(lists, words, scope) fails :nothing_to_search_for
+      continue
+    }
+
+    var searcher = model.searcher(lists, words, scope)
+    for chars in [sheet[..], words[..]] {
+      expect search_all(edit searcher, text_of(chars), 1 + rng.below(12))
+        == model.matches(lists, words, chars, scope)
+    }
+  }
+}
+
+test "a search refuses the same bytes as a normalizer, at the same offset" (
+  bytes: List<u8>,
+  seed: u32,
+) {
+  var rng = random.new(seed)
+  model = Model { roles: Map(), parts: Map() }
+  var normalizer = model.normalizer(), searcher = model.searcher(Lists {}, ['a'], :anywhere)
+  _ = normalize(edit normalizer, bytes) catch refusal {
+    expect search_all(edit searcher, bytes, 1 + rng.below(5)) fails refusal
+    return
+  }
+
+  expect search_all(edit searcher, bytes, 1 + rng.below(5)).size == bytes.count(byte => byte == 'a')
 }
