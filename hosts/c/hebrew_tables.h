@@ -11,6 +11,8 @@
 #define ACCENT(first, last, class) {first, last, {.kind = niqqud_Role_accent, .accent = class}}
 #define COMBINED(code, ...) \
   {code, {(const uint32_t[]){__VA_ARGS__}, COUNT(((const uint32_t[]){__VA_ARGS__}))}}
+#define HEBREW_GROUP(...) \
+  {{(const uint32_t[]){__VA_ARGS__}, COUNT(((const uint32_t[]){__VA_ARGS__}))}}
 
 static const niqqud_CodeRange hebrew_ranges[] = {
   // Hebrew and Yiddish letters, the inverted nun, which some editions dot, and the dotted circle on
@@ -107,9 +109,49 @@ static const niqqud_Decomposition hebrew_decompositions[] = {
 #include "latin_decompositions.inc"
 };
 
+// What parts words in a search.
+static const uint32_t hebrew_gaps[] = {
+  // Spaces and line breaks.
+  ' ', '\t', '\r', '\n', 0x00A0, 0x2002, 0x2003, 0x2004, 0x2005, 0x2006, 0x2007, 0x2008, 0x2009,
+  0x200A, 0x200B, 0x202F,
+
+  // Hyphens, dashes and maqaf.
+  '-', 0x2010, 0x2011, 0x2012, 0x2013, 0x2014, 0x05BE,
+
+  // Paseq, sof pasuq and other stops.
+  0x05C0, 0x05C3, ',', '.', ':', ';', '?', '!',
+};
+
+// What counts as the same in a search.
+static const niqqud_Group hebrew_groups[] = {
+  // Gershayim and geresh, with the quotation marks that are typed for them.
+  HEBREW_GROUP(0x05F4, '"', 0x201C, 0x201D), HEBREW_GROUP(0x05F3, '\'', 0x2018, 0x2019),
+
+  // Qamats with qamats qatan, and holam with the holam haser for vav.
+  HEBREW_GROUP(0x05B8, 0x05C7), HEBREW_GROUP(0x05B9, 0x05BA),
+
+  // Capital and small letters.
+  HEBREW_GROUP('A', 'a'), HEBREW_GROUP('B', 'b'), HEBREW_GROUP('C', 'c'), HEBREW_GROUP('D', 'd'),
+  HEBREW_GROUP('E', 'e'), HEBREW_GROUP('F', 'f'), HEBREW_GROUP('G', 'g'), HEBREW_GROUP('H', 'h'),
+  HEBREW_GROUP('I', 'i'), HEBREW_GROUP('J', 'j'), HEBREW_GROUP('K', 'k'), HEBREW_GROUP('L', 'l'),
+  HEBREW_GROUP('M', 'm'), HEBREW_GROUP('N', 'n'), HEBREW_GROUP('O', 'o'), HEBREW_GROUP('P', 'p'),
+  HEBREW_GROUP('Q', 'q'), HEBREW_GROUP('R', 'r'), HEBREW_GROUP('S', 's'), HEBREW_GROUP('T', 't'),
+  HEBREW_GROUP('U', 'u'), HEBREW_GROUP('V', 'v'), HEBREW_GROUP('W', 'w'), HEBREW_GROUP('X', 'x'),
+  HEBREW_GROUP('Y', 'y'), HEBREW_GROUP('Z', 'z'),
+};
+
 static inline niqqud_NormalizerOrBadTable new_hebrew_normalizer(void) {
   return niqqud_Normalizer_new(
     (niqqud_CodeRangeSlice){hebrew_ranges, COUNT(hebrew_ranges)},
     (niqqud_DecompositionSlice){hebrew_decompositions, COUNT(hebrew_decompositions)});
+}
+
+static inline niqqud_SearcherOrBadSearch new_hebrew_searcher(niqqud_Bytes words,
+                                                             niqqud_Scope scope) {
+  return niqqud_Searcher_new(
+    (niqqud_CodeRangeSlice){hebrew_ranges, COUNT(hebrew_ranges)},
+    (niqqud_DecompositionSlice){hebrew_decompositions, COUNT(hebrew_decompositions)},
+    (niqqud_U32Slice){hebrew_gaps, COUNT(hebrew_gaps)},
+    (niqqud_GroupSlice){hebrew_groups, COUNT(hebrew_groups)}, words, scope);
 }
 #endif

@@ -74,10 +74,74 @@ static void test_a_span_needs_boundaries(void) {
   assert(mapped.kind == niqqud_SpanOrBadSpan_failed && mapped.failed == niqqud_BadSpan_outside);
 }
 
+static niqqud_Bytes bytes_of(const char *text) {
+  return (niqqud_Bytes){(const uint8_t *)text, strlen(text)};
+}
+
+static void expect_no_match(niqqud_SpanListOrBadUtf8 result) {
+  assert(result.kind == niqqud_SpanListOrBadUtf8_ok && result.ok.size == 0);
+  niqqud_drop_SpanList(&result.ok);
+}
+
+static void expect_match(niqqud_SpanListOrBadUtf8 result, int64_t start, int64_t end) {
+  assert(result.kind == niqqud_SpanListOrBadUtf8_ok && result.ok.size == 1);
+  assert(result.ok.data[0].start == start && result.ok.data[0].end == end);
+  niqqud_drop_SpanList(&result.ok);
+}
+
+static void test_matches_come_as_the_sheet_is_pushed(void) {
+  niqqud_SearcherOrBadSearch made = new_hebrew_searcher(bytes_of("אב"), niqqud_Scope_whole);
+  assert(made.kind == niqqud_SearcherOrBadSearch_ok);
+
+  niqqud_Bytes sheet = bytes_of("אב אבא אב");
+  for (size_t at = 0; at < sheet.size; at++) {
+    niqqud_SpanListOrBadUtf8 pushed =
+      niqqud_Searcher_push(&made.ok, (niqqud_Bytes){sheet.data + at, 1});
+    if (at == 4) expect_match(pushed, 0, 4);
+    else expect_no_match(pushed);
+  }
+  expect_match(niqqud_Searcher_finish(&made.ok), 12, 16);
+
+  expect_no_match(niqqud_Searcher_push(&made.ok, bytes_of("אב")));
+  expect_match(niqqud_Searcher_finish(&made.ok), 0, 4);
+  niqqud_drop_Searcher(&made.ok);
+}
+
+static void test_a_searcher_survives_bad_utf8(void) {
+  char words[] = "b";
+  niqqud_SearcherOrBadSearch made = new_hebrew_searcher(bytes_of(words), niqqud_Scope_whole);
+  assert(made.kind == niqqud_SearcherOrBadSearch_ok);
+  words[0] = 'x';
+  expect_no_match(niqqud_Searcher_push(&made.ok, bytes_of("a\xD7")));
+  expect_no_match(niqqud_Searcher_push(&made.ok, (niqqud_Bytes){0}));
+
+  niqqud_SpanListOrBadUtf8 refused = niqqud_Searcher_push(&made.ok, bytes_of("b"));
+  assert(refused.kind == niqqud_SpanListOrBadUtf8_failed && refused.failed.offset == 1);
+
+  niqqud_Searcher_reset(&made.ok);
+  expect_no_match(niqqud_Searcher_push(&made.ok, bytes_of("b")));
+  expect_match(niqqud_Searcher_finish(&made.ok), 0, 1);
+  niqqud_drop_Searcher(&made.ok);
+}
+
+static void test_a_letter_is_refused_as_a_gap(void) {
+  uint32_t gaps[] = {' ', 0x05D0};
+  niqqud_SearcherOrBadSearch made = niqqud_Searcher_new(
+    (niqqud_CodeRangeSlice){hebrew_ranges, COUNT(hebrew_ranges)}, (niqqud_DecompositionSlice){0},
+    (niqqud_U32Slice){gaps, COUNT(gaps)}, (niqqud_GroupSlice){0}, bytes_of("אב"), niqqud_Scope_whole);
+  assert(made.kind == niqqud_SearcherOrBadSearch_failed);
+  assert(made.failed.kind == niqqud_BadSearch_bad_table);
+  assert(made.failed.bad_table.fault == niqqud_TableFault_letter_or_mark_as_gap);
+  assert(made.failed.bad_table.code == 0x05D0);
+}
+
 int main(void) {
   test_bad_tables_are_refused();
   test_the_callers_classes_are_copied_and_used();
   test_a_normalizer_survives_bad_utf8();
   test_a_whole_book_can_be_one_chunk();
   test_a_span_needs_boundaries();
+  test_matches_come_as_the_sheet_is_pushed();
+  test_a_searcher_survives_bad_utf8();
+  test_a_letter_is_refused_as_a_gap();
 }
