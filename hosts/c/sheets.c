@@ -8,9 +8,11 @@
 static const char usage[] =
   "usage: sheets print marked|vowels|bare < SHEET\n"
   "       sheets find marked|vowels|bare WORDS < SHEET\n"
+  "       sheets search anywhere|whole WORDS < SHEET\n"
   "       sheets check < SHEET";
 
-// As with grep, 1 means that `find` found nothing. It also means that `check` found something.
+// As with grep, 1 means that `find` or `search` found nothing. It also means that `check` found
+// something.
 enum { EXIT_TROUBLE = 2, CHUNK_SIZE = 16384 };
 
 static _Noreturn void quit(const char *message) {
@@ -38,6 +40,12 @@ static niqqud_Version parse_version(const char *name) {
   quit(usage);
 }
 
+static niqqud_Scope parse_scope(const char *name) {
+  if (strcmp(name, "anywhere") == 0) return niqqud_Scope_anywhere;
+  if (strcmp(name, "whole") == 0) return niqqud_Scope_whole;
+  quit(usage);
+}
+
 static niqqud_Text text_of(const niqqud_Output *output, niqqud_Version version) {
   if (version == niqqud_Version_marked) return output->marked;
   return version == niqqud_Version_vowels ? output->vowels : output->bare;
@@ -45,11 +53,20 @@ static niqqud_Text text_of(const niqqud_Output *output, niqqud_Version version) 
 
 typedef enum { IN_SHEET, IN_WORDS } Source;
 
-static niqqud_Output accepted(Source source, niqqud_OutputOrBadUtf8 result) {
-  if (result.kind == niqqud_OutputOrBadUtf8_ok) return result.ok;
-  fprintf(stderr, "bad UTF-8 at byte %" PRId64 "%s\n", result.failed.offset,
+static _Noreturn void refuse_text(Source source, niqqud_BadUtf8 damage) {
+  fprintf(stderr, "bad UTF-8 at byte %" PRId64 "%s\n", damage.offset,
           source == IN_WORDS ? " of the words" : "");
   exit(EXIT_TROUBLE);
+}
+
+static _Noreturn void refuse_tables(niqqud_BadTable fault) {
+  fprintf(stderr, "the tables are wrong at U+%04" PRIX32 "\n", fault.code);
+  exit(EXIT_TROUBLE);
+}
+
+static niqqud_Output accepted(Source source, niqqud_OutputOrBadUtf8 result) {
+  if (result.kind != niqqud_OutputOrBadUtf8_ok) refuse_text(source, result.failed);
+  return result.ok;
 }
 
 // One pass over a file.
@@ -153,21 +170,88 @@ static int find(niqqud_Normalizer *normalizer, niqqud_Version version, const cha
   return status;
 }
 
+static niqqud_Searcher new_searcher(niqqud_Scope scope, const char *words) {
+  niqqud_SearcherOrBadSearch made =
+    new_hebrew_searcher((niqqud_Bytes){(const uint8_t *)words, strlen(words)}, scope);
+  if (made.kind == niqqud_SearcherOrBadSearch_ok) return made.ok;
+  if (made.failed.kind == niqqud_BadSearch_bad_table) refuse_tables(made.failed.bad_table);
+  if (made.failed.kind == niqqud_BadSearch_bad_words) refuse_text(IN_WORDS, made.failed.bad_words);
+  quit("nothing to search for");
+}
+
+// Pushes the next chunk of the sheet, or finishes the sheet if the chunk is empty. The caller drops
+// the matches.
+static niqqud_SpanList next_matches(niqqud_Searcher *searcher, const void *chunk, size_t size) {
+  niqqud_SpanListOrBadUtf8 result = size == 0
+    ? niqqud_Searcher_finish(searcher)
+    : niqqud_Searcher_push(searcher, (niqqud_Bytes){chunk, size});
+  if (result.kind != niqqud_SpanListOrBadUtf8_ok) refuse_text(IN_SHEET, result.failed);
+  return result.ok;
+}
+
+// Reads all of the sheet, and returns whether it has a match.
+static bool read_sheet(niqqud_Searcher *searcher, Buffer *sheet) {
+  bool has_match = false;
+  size_t size;
+  do {
+    uint8_t chunk[CHUNK_SIZE];
+    size = fread(chunk, 1, sizeof chunk, stdin);
+    if (ferror(stdin)) quit("can't read the sheet");
+    append(sheet, chunk, size);
+
+    niqqud_SpanList matches = next_matches(searcher, chunk, size);
+    if (matches.size > 0) has_match = true;
+    niqqud_drop_SpanList(&matches);
+  } while (size > 0);
+  return has_match;
+}
+
+static void print_on_one_line(niqqud_Span match, const Buffer *sheet) {
+  printf("%" PRId64 "-%" PRId64 " ", match.start, match.end);
+  for (int64_t at = match.start; at < match.end; at++) {
+    char byte = sheet->data[at];
+    putchar(byte == '\r' || byte == '\n' ? ' ' : byte);
+  }
+  putchar('\n');
+}
+
+static void print_matches(niqqud_Searcher *searcher, const Buffer *sheet) {
+  size_t at = 0, size;
+  do {
+    size = sheet->size - at < CHUNK_SIZE ? sheet->size - at : CHUNK_SIZE;
+    niqqud_SpanList matches = next_matches(searcher, sheet->data + at, size);
+    for (size_t i = 0; i < matches.size; i++) print_on_one_line(matches.data[i], sheet);
+    niqqud_drop_SpanList(&matches);
+    at += size;
+  } while (size > 0);
+}
+
+// Like `find`, this prints no match of a damaged sheet. Holding the matches until the end could
+// take 16 times as much memory as the sheet, so it searches a second time to print them.
+static int search(niqqud_Scope scope, const char *words) {
+  niqqud_Searcher searcher = new_searcher(scope, words);
+  Buffer sheet = {0};
+  bool has_match = read_sheet(&searcher, &sheet);
+  if (has_match) print_matches(&searcher, &sheet);
+
+  free(sheet.data);
+  niqqud_drop_Searcher(&searcher);
+  return has_match ? 0 : 1;
+}
+
 static int run(niqqud_Normalizer *normalizer, int count, char **args) {
   if (count == 1 && strcmp(args[0], "check") == 0) return check(normalizer);
   if (count == 2 && strcmp(args[0], "print") == 0) return print(normalizer, parse_version(args[1]));
   if (count == 3 && strcmp(args[0], "find") == 0) {
     return find(normalizer, parse_version(args[1]), args[2]);
   }
+  if (count == 3 && strcmp(args[0], "search") == 0) return search(parse_scope(args[1]), args[2]);
   quit(usage);
 }
 
 int main(int argc, char **argv) {
   niqqud_NormalizerOrBadTable made = new_hebrew_normalizer();
-  if (made.kind == niqqud_NormalizerOrBadTable_failed) {
-    fprintf(stderr, "the tables are wrong at U+%04" PRIX32 "\n", made.failed.code);
-    return EXIT_TROUBLE;
-  }
+  if (made.kind == niqqud_NormalizerOrBadTable_failed) refuse_tables(made.failed);
 
   int status = run(&made.ok, argc - 1, argv + 1);
   niqqud_drop_Normalizer(&made.ok);

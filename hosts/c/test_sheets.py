@@ -10,6 +10,7 @@ import unittest
 BET, SHIN, LAMED, VAV, FINAL_MEM = "בשלום"
 ALEF, YOD, SAMEKH = "איס"
 PATAH, QAMATS, HOLAM, DAGESH, SHIN_DOT, ETNAHTA = "\u05b7\u05b8\u05b9\u05bc\u05c1\u0591"
+HIRIQ, SEGOL, QAMATS_QATAN, MAQAF, PASEQ = "\u05b4\u05b6\u05c7\u05be\u05c0"
 
 SHALOM = SHIN + QAMATS + SHIN_DOT + LAMED + VAV + HOLAM + FINAL_MEM
 SHALOM_TYPED = SHIN + SHIN_DOT + QAMATS + LAMED + ETNAHTA + VAV + HOLAM + FINAL_MEM
@@ -169,6 +170,71 @@ class Commands(unittest.TestCase):
         self.assertEqual(sheets("", "print", "loud")[0], 2)
 
 
+class Search(unittest.TestCase):
+    def assert_finds(self, sheet, words, ranges, scope="anywhere"):
+        """The ranges are written as they're printed, with spaces between them."""
+        one_line = re.sub("[\r\n]", " ", sheet).encode()
+        lines = (f"{each} {one_line[slice(*map(int, each.split('-')))].decode()}\n" for each in ranges.split())
+        self.assertEqual(sheets(sheet, "search", scope, words), (0 if ranges else 1, "".join(lines)))
+
+    def test_a_typed_phrase_finds_the_pointed_one(self):
+        sheet = "".join(["כ", DAGESH, QAMATS_QATAN, LAMED, MAQAF, "ה", QAMATS, ALEF, QAMATS, "ר", SEGOL, "ץ"])
+        self.assert_finds(sheet, "כל הארץ", "0-24")
+        self.assert_finds(sheet, " כל הארץ.", "0-24")
+        self.assert_finds(sheet, "כ" + QAMATS + LAMED, "0-8")
+        self.assert_finds(sheet, "כלהארץ", "")
+
+    def test_a_phrase_that_runs_over_a_line_is_printed_on_one(self):
+        self.assertEqual(
+            sheets(f"שמע {PASEQ}\r\nישראל", "search", "anywhere", "שמע ישראל"),
+            (0, f"0-21 שמע {PASEQ}  ישראל\n"))
+
+    def test_a_letter_needs_the_marks_of_the_words(self):
+        sheet = f"{BET}{PATAH}{DAGESH}{ETNAHTA} {BET}{PATAH} \ufb31"
+        self.assert_finds(sheet, BET, "0-8 9-13 14-17")
+        self.assert_finds(sheet, BET + DAGESH, "0-8 14-17")
+        self.assert_finds(sheet, BET + DAGESH + DAGESH, "0-8 14-17")
+        self.assert_finds(sheet, BET + ETNAHTA + DAGESH, "0-8")
+        self.assert_finds(sheet, BET + QAMATS, "")
+
+    def test_whole_words(self):
+        sheet = f"ישראל אל{MAQAF}אלה \ufb4f"
+        self.assert_finds(sheet, "אל", "6-10 11-15 17-21 24-27")
+        self.assert_finds(sheet, "אל", "11-15 24-27", "whole")
+        self.assert_finds(sheet, ALEF, "", "whole")
+
+    def test_groups_count_as_the_same(self):
+        sheet = "רש\u05f4י \u1e24ag"
+        self.assert_finds(sheet, 'רש"י', "0-8")
+        self.assert_finds(sheet, "רשי", "")
+        self.assert_finds(sheet, "hag", "9-14")
+        self.assert_finds(sheet, "\u1e25AG", "9-14")
+
+    def test_no_range_comes_twice(self):
+        self.assert_finds("\u05f0\u05f0", VAV, "0-2 2-4")
+        self.assert_finds("\u05f0\u05f0", VAV + VAV, "0-2 0-4 2-4")
+
+    def test_joiners_and_stranded_marks_are_ignored(self):
+        sheet = f"{LAMED}{PATAH}\u034f{HIRIQ}{FINAL_MEM} {QAMATS} {BET}\u202c"
+        self.assert_finds(sheet, f"\u2067{LAMED}{HIRIQ}{PATAH}{FINAL_MEM} {BET}", "0-19")
+        for words in [MAQAF + PATAH + "\u200f", ""]:
+            self.assertEqual(sheets(sheet, "search", "anywhere", words), (2, "nothing to search for\n"))
+
+    def test_the_limits_that_the_readme_gives(self):
+        self.assert_finds("דויד", "דוד", "")
+        self.assert_finds("רש\u05f4י", "רש", "0-4", "whole")
+
+    def test_a_damaged_sheet_has_no_matches_printed(self):
+        for damage in [b"\xff", b"\xd7"]:
+            self.assertEqual(
+                sheets(b"a " * 20_000 + damage, "search", "whole", "a"), (2, "bad UTF-8 at byte 40000\n"))
+
+    def test_trouble(self):
+        self.assert_finds("", "a", "")
+        self.assertEqual(sheets(b"\xff", "search", "whole", " "), (2, "nothing to search for\n"))
+        self.assertEqual(sheets("a", "search", "bare", "a")[0], 2)
+
+
 class AgainstPython(unittest.TestCase):
     """Python's Unicode data shares nothing with the library or the sample tables."""
 
@@ -201,6 +267,7 @@ class AgainstPython(unittest.TestCase):
                     damaged.decode()
                 message = f"bad UTF-8 at byte {refusal.exception.start}{blame}\n"
                 self.assertEqual(sheets(sheet, "find", "bare", words), (2, message))
+                self.assertEqual(sheets(sheet, "search", "anywhere", words), (2, message))
 
 
 class SampleTables(unittest.TestCase):
