@@ -2,8 +2,8 @@
 
 import ./alphabet { Alphabet }
 import ./offsets { Span, advanced }
-import ./tables { Tables, is_mark }
-import ./tokens { Token, add_char, is_letter_at }
+import ./tables { is_mark }
+import ./tokens { Token, add_parts, is_letter_at }
 
 // A `whole` match has no letter just before or after it.
 pub type Scope = anywhere | whole
@@ -39,10 +39,12 @@ pub fn Scan.finish(edit self, query: Query) -> List<Span> {
 }
 
 fn Scan.add(edit self, c: Char, query: Query, edit found: List<Span>) {
+  parts = query.alphabet.tables.expansion(c) else [c]
+
   // The new tokens go in first, since a whole match depends on what comes after it.
   count = @recent.size
-  add_char(edit @recent, c, query.alphabet)
-  if begins_with_base(c, query.alphabet.tables) {
+  add_parts(edit @recent, parts, query.alphabet)
+  if not is_mark(query.alphabet.tables.role(parts[0])) {
     @report(count, query, edit found)
     @settled = count
     @cluster_start = @bytes_read
@@ -85,8 +87,4 @@ fn Query.matches_at(self, tokens: [Token], first: Size) -> Bool {
     :anywhere => true
     :whole => not is_letter_at(tokens, first - 1) and not is_letter_at(tokens, first + @words.size)
   }
-}
-
-fn begins_with_base(c: Char, tables: Tables) -> Bool {
-  not is_mark(tables.role(if tables.expansion(c) is some(parts) { parts[0] } else { c }))
 }

@@ -14,20 +14,18 @@ pub data Token {
 // Returns the tokens of the words, without the gaps at either end.
 pub fn tokenize_words(words: Str, alphabet: Alphabet) -> List<Token> {
   var tokens = List<Token>()
-  for c in words.chars { add_char(edit tokens, c, alphabet) }
+  for c in words.chars {
+    add_parts(edit tokens, alphabet.tables.expansion(c) else [c], alphabet)
+  }
 
   if tokens.last()?.base == :gap { _ = tokens.pop() }
   if tokens.first()?.base == :gap { _ = tokens.remove(0) }
   tokens
 }
 
-// Adds the next character of a text, which may change the last token but no earlier one.
-pub fn add_char(edit tokens: List<Token>, c: Char, alphabet: Alphabet) {
-  if alphabet.tables.expansion(c) is some(parts) {
-    for part in parts { add_part(edit tokens, part, alphabet) }
-  } else {
-    add_part(edit tokens, c, alphabet)
-  }
+// Adds more of a decomposed text, which may change the last token but no earlier one.
+pub fn add_parts(edit tokens: List<Token>, parts: [Char], alphabet: Alphabet) {
+  for c in parts { add_part(edit tokens, c, alphabet) }
 }
 
 fn add_part(edit tokens: List<Token>, c: Char, alphabet: Alphabet) {
