@@ -36,7 +36,12 @@ export fn Searcher.new(
 // next matches, as ranges of the whole sheet. A match is held back until its last cluster has
 // ended. A refused chunk changes nothing.
 export fn Searcher.push(edit self, chunk: [u8]) -> List<Span> fails BadUtf8 {
-  bytes = concat([@partial, chunk])
+  // A whole sheet may come as one chunk, which mustn't be copied.
+  if @partial.is_empty() { @read(chunk) } else { @read(concat([@partial, chunk])) }
+}
+
+// Reads bytes that begin where the last whole character ended.
+fn Searcher.read(edit self, bytes: [u8]) -> List<Span> fails BadUtf8 {
   text = whole_chars(bytes)
     else fail BadUtf8 { offset: advanced(@scan.bytes_read, valid_size(bytes)) }
 

@@ -135,6 +135,42 @@ static void test_a_letter_is_refused_as_a_gap(void) {
   assert(made.failed.bad_table.code == 0x05D0);
 }
 
+// Searches a sheet that repeats `piece`, with a limit on memory that's far less than its size.
+static size_t count_matches(const char *words, const char *piece, size_t count, size_t chunk_size) {
+  const size_t size = count * strlen(piece);
+  uint8_t *sheet = malloc(size);
+  assert(sheet);
+  for (size_t at = 0; at < size; at += strlen(piece)) memcpy(sheet + at, piece, strlen(piece));
+
+  static niqqud_Heap heap;
+  static niqqud_SearcherOrBadSearch made;
+  static niqqud_SpanListOrBadUtf8 pushed;
+  heap.limit = 1 << 20;
+  assert(niqqud_TRY(&heap, made = new_hebrew_searcher(bytes_of(words), niqqud_Scope_whole)) == niqqud_RETURNED);
+  assert(made.kind == niqqud_SearcherOrBadSearch_ok);
+
+  size_t matches = 0;
+  for (size_t at = 0; at < size; at += chunk_size) {
+    niqqud_Bytes chunk = {sheet + at, size - at < chunk_size ? size - at : chunk_size};
+    assert(niqqud_TRY(&heap, pushed = niqqud_Searcher_push(&made.ok, chunk)) == niqqud_RETURNED);
+    assert(pushed.kind == niqqud_SpanListOrBadUtf8_ok);
+    matches += pushed.ok.size;
+    assert(niqqud_TRY(&heap, niqqud_drop_SpanList(&pushed.ok)) == niqqud_RETURNED);
+  }
+
+  assert(niqqud_TRY(&heap, niqqud_drop_Searcher(&made.ok)) == niqqud_RETURNED);
+  free(sheet);
+  return matches;
+}
+
+static void test_a_searchs_memory_does_not_grow_with_the_sheet(void) {
+  const size_t count = 1000000;
+  assert(count_matches("ב ב", "\u05D1\u05BC\u05B7 ", count, 4099) == count - 1);
+  assert(count_matches("ב א", "\u05D1\u05BC\u05B7 ", count, 7 * count) == 0);
+  assert(count_matches("ב א", " \u05B7\u05BE", count, 4099) == 0);
+  assert(count_matches("ב א", "\u05B7\u034F", count, 4099) == 0);
+}
+
 int main(void) {
   test_bad_tables_are_refused();
   test_the_callers_classes_are_copied_and_used();
@@ -144,4 +180,5 @@ int main(void) {
   test_matches_come_as_the_sheet_is_pushed();
   test_a_searcher_survives_bad_utf8();
   test_a_letter_is_refused_as_a_gap();
+  test_a_searchs_memory_does_not_grow_with_the_sheet();
 }
