@@ -3,6 +3,7 @@ import itertools
 import os
 import random
 import re
+import string
 import subprocess
 import unicodedata
 import unittest
@@ -320,6 +321,73 @@ class SampleTables(unittest.TestCase):
         self.assertEqual(self.stranded_after(" ", ""), self.MARKS - self.JOINERS)
 
 
+class SampleSearch(unittest.TestCase):
+    """Searches with the sample gaps and groups, as NOTES.md lists them."""
+
+    GAPS = {*" \t\r\n\u00a0\u202f-,.:;?!", MAQAF, PASEQ, "\u05c3", *characters((0x2002, 0x200B), (0x2010, 0x2014))}
+    GROUPS = ['\u05f4"\u201c\u201d', "\u05f3'\u2018\u2019", QAMATS + QAMATS_QATAN, HOLAM + "\u05ba",
+              *(c + c.lower() for c in string.ascii_uppercase)]
+
+    def ranges(self, sheet, scope, words):
+        code, printed = sheets(sheet, "search", scope, words)
+        found = [tuple(map(int, line.split(" ")[0].split("-"))) for line in printed.split("\n")[:-1]]
+        self.assertEqual(code, 0 if found else 1)
+        return found
+
+    def test_every_character_that_is_a_gap_or_in_a_group(self):
+        width = 12  # As in `stranded_after`.
+        sheet = b"".join(f"({BET}{c})".encode().ljust(width) for c in SampleTables.ALL)
+
+        def found_by(c):
+            return {SampleTables.ALL[start // width] for start, _ in self.ranges(sheet, "anywhere", f"({BET}{c})")}
+
+        self.assertEqual(found_by(" "), self.GAPS)
+        for group in self.GROUPS:
+            combined = {c for c, parts in SampleTables.PARTS.items() if parts[0] in group}
+            self.assertEqual(found_by(group[-1]), set(group) | combined)
+
+    def items(self, text):
+        """Returns each letter or other character as [itself, its marks, its cluster's range]."""
+        items, cluster, offset = [], [0, 0], 0
+        for original in text:
+            parts = [next((group[0] for group in self.GROUPS if c in group), c)
+                     for c in SampleTables.PARTS.get(original, original)]
+            if not is_mark(parts[0]) and parts[0] not in SampleTables.JOINERS:
+                cluster = [offset, offset]
+            cluster[1] = offset = offset + len(original.encode())
+            for c in (c for c in parts if c not in SampleTables.JOINERS):
+                if not is_mark(c):
+                    items.append([" " if c in self.GAPS else c, set(), cluster])
+                elif items and items[-1][0] in SampleTables.LETTERS:
+                    items[-1][1].add(c)
+        return items
+
+    def test_random_text(self):
+        """A regular expression finds the letters, and then their marks are compared."""
+        rng = random.Random(5)
+        chars = [*f"{ALEF}{LAMED}{VAV}hH\u1e24\ufb4f\u05f0\ufb4b\u05f4\"( \n{MAQAF}\u200f",
+                 PATAH, QAMATS, QAMATS_QATAN, HOLAM, "\u05ba", ETNAHTA]
+        sheet = "".join(rng.choices(chars, k=30_000))
+        items = self.items(sheet)
+        letters = "".join(item[0] for item in items)
+        for scope in ["anywhere", "whole"] * 40:
+            at = rng.randrange(len(sheet))
+            words = sheet[at:at + rng.randrange(1, 7)]
+            wanted = self.items(words)
+            pattern = " +".join(map(re.escape, "".join(item[0] for item in wanted).split()))
+            if not pattern:
+                self.assertEqual(sheets(sheet, "search", scope, words), (2, "nothing to search for\n"))
+                continue
+
+            expected = set()
+            for start, end in (match.span(1) for match in re.finditer(f"(?=({pattern}))", letters)):
+                pairs = zip(*([item for item in each if item[0] != " "] for each in (wanted, items[start:end])))
+                beside = letters[start - 1:start] + letters[end:end + 1]
+                if all(a[1] <= b[1] for a, b in pairs) and (scope == "anywhere" or SampleTables.LETTERS.isdisjoint(beside)):
+                    expected.add((items[start][2][0], items[end - 1][2][1]))
+            self.assertTrue(self.ranges(sheet, scope, words) == sorted(expected), f"{scope} {words!a}")
+
+
 class Spellings(unittest.TestCase):
     """Types the same random text in two ways that look alike."""
 
@@ -359,6 +427,7 @@ class LargeSheets(unittest.TestCase):
         count = 500_000
         expected = "".join(f"{17 * i}-{17 * i + 16} {SHALOM_TYPED}\n" for i in range(count))
         self.assertTrue(sheets(f"{SHALOM_TYPED} " * count, "find", "bare", "שלום") == (0, expected))
+        self.assertTrue(sheets(f"{SHALOM_TYPED} " * count, "search", "whole", "שלום") == (0, expected))
 
     def test_three_million_marks_on_one_letter(self):
         count = 1_000_000
@@ -372,6 +441,17 @@ class LargeSheets(unittest.TestCase):
         expected = f"{start}-{start + 12} {SHALOM_COMBINED}\n"
         for version in ["marked", "vowels", "bare"]:
             self.assertEqual(sheets(cluster + SHALOM_COMBINED + " ", "find", version, SHALOM), (0, expected))
+
+    def test_a_search_across_a_long_cluster_and_a_long_gap(self):
+        sheet = BET + (ETNAHTA + DAGESH) * 1_000_000 + PATAH + " -" * 1_000_000 + ALEF
+        expected = f"0-{len(sheet.encode())} {sheet}\n"
+        self.assertTrue(sheets(sheet, "search", "whole", f"{BET}{PATAH} {ALEF}") == (0, expected))
+
+    def test_a_search_for_very_long_words(self):
+        words = " ".join(map(str, range(20_000)))
+        before = "x " * 2_000_000
+        expected = f"{len(before)}-{len(before + words)} {words}\n"
+        self.assertTrue(sheets(before + words + " x", "search", "whole", words) == (0, expected))
 
 
 if __name__ == "__main__":
