@@ -106,7 +106,7 @@ spec fn are_valid_decompositions(decompositions: [Decomposition]) -> Bool {
   }
 }
 
-spec fn is_character(code: u32) -> Bool { code < 0xD800 or 0xDFFF < code <= 0x10FFFF }
+pub spec fn is_character(code: u32) -> Bool { code < 0xD800 or 0xDFFF < code <= 0x10FFFF }
 
 spec fn has_cycle(decompositions: [Decomposition]) -> Bool {
   any chars: List<Char> { is_cycle(chars, decompositions) }
