@@ -1,6 +1,7 @@
 // Breaks text into tokens, which are what a search compares one for one.
 
 import ./alphabet { Alphabet }
+import ./matches { as_units, extended, followed_by, units_in, wanted_in }
 
 // A letter or another character is held as the leader of its group.
 pub type Base = gap | letter(Char) | other(Char)
@@ -13,11 +14,22 @@ pub data Token {
 
 // Returns the tokens of the words, without the gaps at either end.
 pub fn tokenize_words(words: Str, alphabet: Alphabet) -> List<Token> {
+  claim as_units(result) == wanted_in(words.char_list(), alphabet)
+  claim result.is_empty() or result[result.size - 1].base is not :gap
+
   var tokens = List<Token>()
+  spec var done = List<Char>()
   for c in words.chars {
+    invariant done + _rest.char_list() == words.char_list()
+    invariant as_units(tokens) == units_in(done, alphabet)
+
+    proof matches.one_more_char(done, c, alphabet)
+    spec done = done + [c]
     add_parts(edit tokens, alphabet.tables.expansion(c) else [c], alphabet)
   }
 
+  prove done == words.char_list()
+  proof matches.gaps_are_apart(alphabet.tables.decomposed(done), alphabet)
   if tokens.last()?.base == :gap { _ = tokens.pop() }
   if tokens.first()?.base == :gap { _ = tokens.remove(0) }
   tokens
@@ -25,10 +37,18 @@ pub fn tokenize_words(words: Str, alphabet: Alphabet) -> List<Token> {
 
 // Adds more of a decomposed text, which may change the last token but no earlier one.
 pub fn add_parts(edit tokens: List<Token>, parts: [Char], alphabet: Alphabet) {
-  for c in parts { add_part(edit tokens, c, alphabet) }
+  claim as_units(tokens) == extended(as_units(old tokens), parts, alphabet)
+
+  for at, c in parts {
+    invariant as_units(tokens) == extended(as_units(old tokens), parts[..at], alphabet)
+
+    add_part(edit tokens, c, alphabet)
+  }
 }
 
 fn add_part(edit tokens: List<Token>, c: Char, alphabet: Alphabet) {
+  claim as_units(tokens) == followed_by(as_units(old tokens), c, alphabet)
+
   match alphabet.tables.role(c) {
     :letter => tokens.push(Token { base: :letter(alphabet.leader(c)) })
     :other if alphabet.is_gap(c) => {
