@@ -1,9 +1,13 @@
 // Says what a search of a whole sheet should find, with no thought of chunks. Only claims use this.
 
-part proofs/units
+part proofs/units, proofs/matches
 
 import ./alphabet { Alphabet }
+import ./offsets { Span }
+import ./search { Query }
 import ./tokens { Base, Token }
+import ./utf8 { size_of }
+import ./versions { ended, is_base, is_edge }
 
 // A token in a claim, whose marks have no limit.
 pub spec data Unit { base: Base, marks: List<Char> = [] }
@@ -62,4 +66,91 @@ pub spec fn wanted_in(words: [Char], alphabet: Alphabet) -> [Unit] {
 // It's the same letter, gap or other character, with at least the same marks.
 pub spec fn Unit.covers(self, wanted: Unit) -> Bool {
   @base == wanted.base and every mark in wanted.marks { @marks.has(mark) }
+}
+
+// The words match the units from `first` on.
+pub spec fn fits_at(units: [Unit], first: Int, query: Query) -> Bool {
+  wanted = as_units(query.words)
+  end = first + wanted.size
+  0 <= first
+    and end <= units.size
+    and (every at in 0..wanted.size { units[first + at].covers(wanted[at]) })
+    and (query.scope is :anywhere
+      or not has_letter_at(units, first - 1) and not has_letter_at(units, end))
+}
+
+// A span in a claim, whose offsets have no limit.
+pub spec data Range { start: Int, end: Int }
+
+pub spec fn as_ranges(spans: [Span]) -> [Range] {
+  spans.map(span => Range { start: span.start, end: span.end })
+}
+
+// The bytes of the cluster in which the sheet's unit at this index begins.
+pub spec fn cluster_of(sheet: [Char], index: Int, alphabet: Alphabet) -> Range {
+  decreases sheet.size
+
+  before = ended(sheet, alphabet.tables)
+  if not sheet.is_empty() and index < units_in(before, alphabet).size {
+    cluster_of(before, index, alphabet)
+  } else {
+    Range { start: size_of(before), end: size_of(sheet) }
+  }
+}
+
+// A match runs from the start of its first cluster to the end of its last.
+pub spec fn range_at(sheet: [Char], first: Int, query: Query) -> Range {
+  Range {
+    start: cluster_of(sheet, first, query.alphabet).start,
+    end: cluster_of(sheet, first + query.words.size - 1, query.alphabet).end,
+  }
+}
+
+pub spec fn is_match(range: Range, sheet: [Char], query: Query) -> Bool {
+  units = units_in(sheet, query.alphabet)
+  any first in 0..units.size {
+    fits_at(units, first, query) and range == range_at(sheet, first, query)
+  }
+}
+
+// These are all of the matches and nothing else, in order of start and then of end, each once.
+pub spec fn are_the_matches(ranges: [Range], sheet: [Char], query: Query) -> Bool {
+  (every range: Range { ranges.has(range) == is_match(range, sheet, query) })
+    and is_in_order(ranges)
+}
+
+pub spec fn is_in_order(ranges: [Range]) -> Bool {
+  every at in 1..ranges.size {
+    ranges[at - 1].start < ranges[at].start
+      or ranges[at - 1].start == ranges[at].start and ranges[at - 1].end < ranges[at].end
+  }
+}
+
+// The matches among the sheet's first `count` units, as a list. `lists_the_matches` proves that.
+pub spec fn found_among(sheet: [Char], count: Int, query: Query) -> [Range] {
+  decreases count
+
+  first = count - query.words.size
+  if first < 0 { return [] }
+  earlier = found_among(sheet, count - 1, query)
+  range = range_at(sheet, first, query)
+  if fits_at(units_in(sheet, query.alphabet), first, query) and earlier.last() != range {
+    earlier + [range]
+  } else {
+    earlier
+  }
+}
+
+pub spec fn found_in(sheet: [Char], query: Query) -> [Range] {
+  found_among(sheet, units_in(sheet, query.alphabet).size, query)
+}
+
+// The matches that end before the last cluster. More text can't change those.
+pub spec fn found_so_far(sheet: [Char], query: Query) -> [Range] {
+  found_among(sheet, settled_in(sheet, query.alphabet), query)
+}
+
+// How many units begin before the last cluster.
+pub spec fn settled_in(sheet: [Char], alphabet: Alphabet) -> Int {
+  units_in(ended(sheet, alphabet.tables), alphabet).size
 }

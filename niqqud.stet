@@ -4,8 +4,9 @@ part searcher, proofs/niqqud, proofs/highlighting
 
 must only panic explicitly
 
-import ./alphabet { Alphabet, Group }
+import ./alphabet { Alphabet, Group, are_valid_lists }
 import ./clusters { Output, Progress }
+import ./matches { as_ranges, as_units, found_in, found_so_far, wanted_in }
 import ./mistakes { findings_in, listed }
 import ./offsets { Boundary, Span, Version, advanced, map_span }
 import ./ordering { canonical }

@@ -11,6 +11,10 @@ pub type Searcher {
   partial: List<u8> = [],  // The start of a character that the last chunk cut in two.
   scan: Scan = Scan.new(),
 }
+  claim @scan.is_in_step(@query)
+
+// It's ready for the start of a sheet.
+spec fn Searcher.is_fresh(self) -> Bool { identical(self, Searcher { query: @query }) }
 
 // Makes a searcher with its own copy of all that it's given. Any run of `gaps` matches any other,
 // and the characters of one of the `groups` count as the same. The words are UTF-8.
@@ -22,11 +26,45 @@ export fn Searcher.new(
   words: [u8],
   scope: Scope,
 ) -> Searcher fails BadSearch {
+  claim never panics
+  claim terminates
+  claim succeeds
+    == (are_valid(ranges, decompositions)
+      and are_valid_lists(gaps, groups, Tables.new(ranges, decompositions))
+      and is_utf8(words)
+      and not wanted_in(
+        chars_of(words),
+        Alphabet.new(Tables.new(ranges, decompositions), gaps, groups),
+      ).is_empty())
+  claim if fails BadSearch(reason) {
+    (reason is :bad_table(_))
+      != (are_valid(ranges, decompositions)
+        and are_valid_lists(gaps, groups, Tables.new(ranges, decompositions)))
+  }
+
+  claim if fails BadSearch(reason) {
+    match reason {
+      :bad_table(_) => true
+      :bad_words(damage) => stops_being_utf8(words, damage.offset)
+      :nothing_to_search_for => is_utf8(words)
+    }
+  }
+
+  claim if succeeds {
+    query = result.query
+    result.is_fresh()
+      and query.alphabet.tables.is_copy_of(ranges, decompositions)
+      and query.alphabet.is_copy_of(gaps, groups)
+      and as_units(query.words) == wanted_in(chars_of(words), query.alphabet)
+      and query.scope == scope
+  }
+
   alphabet = Alphabet.new(Tables.new(ranges, decompositions), gaps, groups) catch refusal {
     fail :bad_table(refusal)
   }
 
   text = words.utf8() else fail :bad_words(BadUtf8 { offset: valid_size(words) })
+  proof lists_its_chars(text)
   tokens = tokenize_words(text, alphabet)
   if tokens.is_empty() { fail :nothing_to_search_for }
   Searcher { query: Query { alphabet, words: tokens, scope } }
@@ -36,6 +74,29 @@ export fn Searcher.new(
 // next matches, as ranges of the whole sheet. A match is held back until its last cluster has
 // ended. A refused chunk changes nothing.
 export fn Searcher.push(edit self, chunk: [u8]) -> List<Span> fails BadUtf8 {
+  claim never panics except [advanced]
+  claim terminates
+  claim if fails { identical(self, old self) }
+  claim identical(@query, old @query)
+
+  // The bytes are accepted, refused and read just as a normalizer's are.
+  spec all = old @partial + chunk
+  claim succeeds == begins_utf8(all)
+  claim if succeeds { is_left_over(@partial) }
+  claim if fails BadUtf8 { offset } { stops_being_utf8(all, offset - old @scan.bytes_read) }
+  claim if succeeds {
+    used = all[..all.size - @partial.size]
+    used + @partial == all
+      and is_utf8(used)
+      and @scan.chars == old @scan.chars + chars_of(used)
+      and @scan.bytes_read == old @scan.bytes_read + used.size
+  }
+
+  // It gives the matches that end in the clusters that it ends.
+  claim if succeeds {
+    found_so_far(old @scan.chars, @query) + as_ranges(result) == found_so_far(@scan.chars, @query)
+  }
+
   // A whole sheet may come as one chunk, which mustn't be copied.
   if @partial.is_empty() { @read(chunk) } else { @read(concat([@partial, chunk])) }
 }
@@ -52,12 +113,28 @@ fn Searcher.read(edit self, bytes: [u8]) -> List<Span> fails BadUtf8 {
 // Ends the sheet, and returns the matches that were held back. The next push begins a new sheet. If
 // the sheet ends inside a character, this fails and changes nothing.
 export fn Searcher.finish(edit self) -> List<Span> fails BadUtf8 {
+  claim never panics
+  claim terminates
+  claim succeeds == (old @partial).is_empty()
+  claim if fails BadUtf8 { offset } { offset == old @scan.bytes_read }
+  claim if fails { identical(self, old self) }
+  claim if succeeds {
+    found_so_far(old @scan.chars, @query) + as_ranges(result) == found_in(old @scan.chars, @query)
+  }
+
+  claim if succeeds { @is_fresh() }
+  claim identical(@query, old @query)
+
   if not @partial.is_empty() { fail BadUtf8 { offset: @scan.bytes_read } }
   @scan.finish(@query)
 }
 
 // Abandons the sheet, as after a failure. The next push begins a new sheet.
 export fn Searcher.reset(edit self) {
+  claim never panics
+  claim terminates
+  claim @is_fresh() and identical(@query, old @query)
+
   @partial.clear()
   @scan = Scan.new()
 }

@@ -32,3 +32,63 @@ pub proof fn gaps_are_apart(parts: [Char], alphabet: Alphabet) {
 
   if not parts.is_empty() { gaps_are_apart(parts[..parts.size - 1], alphabet) }
 }
+
+// Only the last unit makes a difference to what follows.
+pub proof fn extends_the_end(start: [Unit], end: [Unit], parts: [Char], alphabet: Alphabet) {
+  require start.is_empty() or not end.is_empty()
+  claim extended(start + end, parts, alphabet) == start + extended(end, parts, alphabet)
+  decreases parts.size
+
+  if parts.last() is some(c) {
+    extends_the_end(start, end, parts[..parts.size - 1], alphabet)
+    rest = extended(end, parts[..parts.size - 1], alphabet)
+    prove followed_by(start + rest, c, alphabet) == start + followed_by(rest, c, alphabet)
+  }
+}
+
+// More text can only add units, or give marks to the last one.
+proof fn earlier_units_stay(units: [Unit], parts: [Char], alphabet: Alphabet) {
+  spec longer = extended(units, parts, alphabet)
+  claim every at in 0..units.size {
+    longer[at].base == units[at].base
+      and (longer[at] == units[at] or at == units.size - 1 and has_letter_at(units, at))
+  }
+
+  decreases parts.size
+
+  if not parts.is_empty() { earlier_units_stay(units, parts[..parts.size - 1], alphabet) }
+}
+
+// A base begins a new unit, unless it goes on with a run of gaps. Either way it ends those before.
+proof fn a_base_ends_the_units(units: [Unit], parts: [Char], alphabet: Alphabet) {
+  require not parts.is_empty(), is_base(parts[0], alphabet.tables)
+
+  spec longer = extended(units, parts, alphabet)
+  claim every at in 0..units.size { longer[at] == units[at] }
+  claim longer.size > units.size or has_gap_at(units, units.size - 1)
+
+  prove parts == [parts[0]] + parts[1..]
+  extends_in_steps(units, [parts[0]], parts[1..], alphabet)
+  prove extended(units, [parts[0]], alphabet) == followed_by(units, parts[0], alphabet)
+  earlier_units_stay(followed_by(units, parts[0], alphabet), parts[1..], alphabet)
+}
+
+// The last cluster adds units, and changes none.
+pub proof fn last_cluster_adds(sheet: [Char], alphabet: Alphabet) {
+  spec units = units_in(sheet, alphabet)
+  spec count = settled_in(sheet, alphabet)
+  claim count <= units.size
+  claim count == 0 or count < units.size or has_gap_at(units, count - 1)
+
+  tables = alphabet.tables
+  before = ended(sheet, tables)
+  open = sheet[before.size..]
+  prove sheet == before + open
+  prove tables.decomposed(sheet) == tables.decomposed(before) + tables.decomposed(open)
+  extends_in_steps([], tables.decomposed(before), tables.decomposed(open), alphabet)
+  if not before.is_empty() {
+    prove open == [open[0]] + open[1..]
+    prove tables.decomposed(open) == tables.parts(open[0]) + tables.decomposed(open[1..])
+    a_base_ends_the_units(units_in(before, alphabet), tables.decomposed(open), alphabet)
+  }
+}
