@@ -114,3 +114,118 @@ pub proof fn ends_no_later(sheet: [Char], count: Int, query: Query) {
 
   if count >= query.words.size { ends_no_later(sheet, count - 1, query) }
 }
+
+// Later units are never in earlier clusters.
+proof fn clusters_rise(sheet: [Char], a: Int, b: Int, alphabet: Alphabet) {
+  require a <= b
+  claim cluster_of(sheet, a, alphabet).start <= cluster_of(sheet, b, alphabet).start
+  claim cluster_of(sheet, a, alphabet).end <= cluster_of(sheet, b, alphabet).end
+  decreases sheet.size
+
+  if not sheet.is_empty() {
+    last_cluster_has_bytes(sheet, alphabet)
+    lies_inside(ended(sheet, alphabet.tables), a, alphabet)
+    clusters_rise(ended(sheet, alphabet.tables), a, b, alphabet)
+  }
+}
+
+proof fn comes_in_order(sheet: [Char], count: Int, query: Query) {
+  claim is_in_order(found_among(sheet, count, query))
+  decreases count
+
+  first = count - query.words.size
+  if first >= 0 {
+    comes_in_order(sheet, count - 1, query)
+    ends_no_later(sheet, count - 1, query)
+    range = range_at(sheet, first, query)
+    prove every at in 0..first {
+      range_at(sheet, at, query).start <= range.start
+        and range_at(sheet, at, query).end <= range.end
+    } by {
+      clusters_rise(sheet, at, first, query.alphabet)
+      clusters_rise(sheet, at + query.words.size - 1, count - 1, query.alphabet)
+    }
+  }
+}
+
+proof fn finds_each_match(sheet: [Char], count: Int, range: Range, query: Query) {
+  claim found_among(sheet, count, query).has(range)
+    == any first in 0..count - query.words.size + 1 {
+      fits_at(units_in(sheet, query.alphabet), first, query)
+        and range == range_at(sheet, first, query)
+    }
+
+  decreases count
+
+  if count >= query.words.size { finds_each_match(sheet, count - 1, range, query) }
+}
+
+pub proof fn lists_the_matches(sheet: [Char], query: Query) {
+  claim are_the_matches(found_in(sheet, query), sheet, query)
+
+  count = units_in(sheet, query.alphabet).size
+  comes_in_order(sheet, count, query)
+  prove every range: Range {
+    found_in(sheet, query).has(range) == is_match(range, sheet, query)
+  } by {
+    finds_each_match(sheet, count, range, query)
+  }
+}
+
+// Only the matches that end in the last cluster are held back.
+pub proof fn holds_back_little(sheet: [Char], range: Range, query: Query) {
+  require is_match(range, sheet, query), range.end < size_of(sheet)
+  claim found_so_far(sheet, query).has(range)
+
+  last_cluster_ends(sheet, query.alphabet)
+  finds_each_match(sheet, settled_in(sheet, query.alphabet), range, query)
+}
+
+// This offset is at an end of the sheet, or before a character that begins with a base.
+pub spec fn is_between_clusters(offset: Int, sheet: [Char], alphabet: Alphabet) -> Bool {
+  any at in 0..sheet.size + 1 {
+    is_edge(sheet, at, alphabet.tables) and offset == size_of(sheet[..at])
+  }
+}
+
+// Every match highlights whole letters with all their marks.
+pub proof fn highlights_whole_clusters(sheet: [Char], range: Range, query: Query) {
+  require is_match(range, sheet, query)
+  claim range.start < range.end
+  claim is_between_clusters(range.start, sheet, query.alphabet)
+  claim is_between_clusters(range.end, sheet, query.alphabet)
+
+  alphabet = query.alphabet
+  prove every first in 0..units_in(sheet, alphabet).size {
+    each = range_at(sheet, first, query)
+    each.start < each.end
+      and is_between_clusters(each.start, sheet, alphabet)
+      and is_between_clusters(each.end, sheet, alphabet)
+  } by {
+    is_a_cluster(sheet, first, alphabet)
+    is_a_cluster(sheet, first + query.words.size - 1, alphabet)
+    clusters_rise(sheet, first, first + query.words.size - 1, alphabet)
+  }
+}
+
+proof fn is_a_cluster(sheet: [Char], index: Int, alphabet: Alphabet) {
+  require not sheet.is_empty(), index >= 0
+
+  spec cluster = cluster_of(sheet, index, alphabet)
+  claim cluster.start < cluster.end
+  claim is_between_clusters(cluster.start, sheet, alphabet)
+  claim is_between_clusters(cluster.end, sheet, alphabet)
+
+  decreases sheet.size
+
+  before = ended(sheet, alphabet.tables)
+  last_cluster_has_bytes(sheet, alphabet)
+  prove sheet[..before.size] == before and sheet[..sheet.size] == sheet
+  if index < units_in(before, alphabet).size {
+    is_a_cluster(before, index, alphabet)
+    prove every at in 0..before.size + 1 {
+      before[..at] == sheet[..at]
+        and (is_edge(sheet, at, alphabet.tables) or not is_edge(before, at, alphabet.tables))
+    }
+  }
+}
