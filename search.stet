@@ -52,6 +52,7 @@ pub fn Scan.read(edit self, text: Str, query: Query) -> List<Span> {
 
   var found = List<Span>()
   for c in text.chars {
+    // The scan has caught up with the characters that are done.
     invariant @is_in_step(query) and @chars + _rest.char_list() == old @chars + text.char_list()
     invariant @bytes_read == old @bytes_read + text.size - _rest.size
     invariant found_so_far(old @chars, query) + as_ranges(found) == found_so_far(@chars, query)
@@ -112,7 +113,6 @@ fn Scan.append(edit self, original: Char, parts: [Char], query: Query) {
   proof matches.next_char(@chars, original, query.alphabet)
   proof matches.one_more_char(@chars, original, query.alphabet)
   proof matches.extends_the_end(units[..dropped], units[dropped..], parts, query.alphabet)
-  prove units == units[..dropped] + units[dropped..]
   add_parts(edit @recent, parts, query.alphabet)
   @starts.grow_to(@recent.size, @cluster_start)
   @bytes_read = advanced(@bytes_read, original.utf8_size())
@@ -147,8 +147,8 @@ fn Scan.matches_in_cluster(self, count: Size, end: Int, query: Query) -> List<Sp
   found
 }
 
-// Drops the tokens that no later match can include or follow. It waits until there are more of
-// those than it has to move, so that long words don't make it slow.
+// Settles the first `count` tokens, and drops those that no later match can include or follow. It
+// waits until there are more to drop than to move, so that long words don't make it slow.
 fn Scan.settle(edit self, count: Size, query: Query) {
   proved require @mirrors_the_end(query), @settled <= count <= @recent.size
   claim @mirrors_the_end(query) and @settled <= 2 * query.words.size

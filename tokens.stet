@@ -39,11 +39,7 @@ pub fn tokenize_words(words: Str, alphabet: Alphabet) -> List<Token> {
 pub fn add_parts(edit tokens: List<Token>, parts: [Char], alphabet: Alphabet) {
   claim as_units(tokens) == extended(as_units(old tokens), parts, alphabet)
 
-  for at, c in parts {
-    invariant as_units(tokens) == extended(as_units(old tokens), parts[..at], alphabet)
-
-    add_part(edit tokens, c, alphabet)
-  }
+  for c in parts { add_part(edit tokens, c, alphabet) }
 }
 
 fn add_part(edit tokens: List<Token>, c: Char, alphabet: Alphabet) {

@@ -19,7 +19,6 @@ pub proof fn last_cluster_ends(sheet: [Char], alphabet: Alphabet) {
 
   before = ended(sheet, alphabet.tables)
   if not sheet.is_empty() {
-    last_cluster_has_bytes(sheet, alphabet)
     prove every at in 0..settled_in(sheet, alphabet) {
       cluster_of(sheet, at, alphabet).end < size_of(sheet)
     } by {
@@ -28,24 +27,13 @@ pub proof fn last_cluster_ends(sheet: [Char], alphabet: Alphabet) {
   }
 }
 
-proof fn last_cluster_has_bytes(sheet: [Char], alphabet: Alphabet) {
-  require not sheet.is_empty()
-  claim size_of(ended(sheet, alphabet.tables)) < size_of(sheet)
-
-  before = ended(sheet, alphabet.tables)
-  prove sheet == before + [sheet[before.size]] + sheet[before.size + 1..]
-}
-
 proof fn lies_inside(sheet: [Char], index: Int, alphabet: Alphabet) {
   spec cluster = cluster_of(sheet, index, alphabet)
   claim cluster.start <= cluster.end <= size_of(sheet)
 
   decreases sheet.size
 
-  if not sheet.is_empty() {
-    last_cluster_has_bytes(sheet, alphabet)
-    lies_inside(ended(sheet, alphabet.tables), index, alphabet)
-  }
+  if not sheet.is_empty() { lies_inside(ended(sheet, alphabet.tables), index, alphabet) }
 }
 
 // What one more character does to the clusters, and to where the units are.
@@ -68,7 +56,6 @@ pub proof fn next_char(sheet: [Char], c: Char, alphabet: Alphabet) {
     cluster_of(longer, at, alphabet).start == size_of(ended(longer, tables))
   }
 
-  prove longer[..sheet.size] == sheet
   last_cluster_adds(sheet, alphabet)
 }
 
@@ -86,7 +73,6 @@ pub proof fn settled_matches_stay(sheet: [Char], c: Char, count: Int, query: Que
     one_more_char(sheet, c, alphabet)
     still_fits(units_in(sheet, alphabet), alphabet.tables.parts(c), first, query)
     next_char(sheet, c, alphabet)
-    prove range_at(sheet + [c], first, query) == range_at(sheet, first, query)
   }
 }
 
@@ -99,9 +85,6 @@ proof fn still_fits(units: [Unit], parts: [Char], first: Int, query: Query) {
     == fits_at(units, first, query)
 
   earlier_units_stay(units, parts, query.alphabet)
-  longer = extended(units, parts, query.alphabet)
-  prove every at in 0..end { longer[at] == units[at] }
-  prove as_units(query.words)[query.words.size - 1].base is not :gap
 }
 
 // The last match that's been found lies among the units that have been looked at.
@@ -123,7 +106,6 @@ proof fn clusters_rise(sheet: [Char], a: Int, b: Int, alphabet: Alphabet) {
   decreases sheet.size
 
   if not sheet.is_empty() {
-    last_cluster_has_bytes(sheet, alphabet)
     lies_inside(ended(sheet, alphabet.tables), a, alphabet)
     clusters_rise(ended(sheet, alphabet.tables), a, b, alphabet)
   }
@@ -177,7 +159,6 @@ pub proof fn holds_back_little(sheet: [Char], range: Range, query: Query) {
   require is_match(range, sheet, query), range.end < size_of(sheet)
   claim found_so_far(sheet, query).has(range)
 
-  last_cluster_ends(sheet, query.alphabet)
   finds_each_match(sheet, settled_in(sheet, query.alphabet), range, query)
 }
 
@@ -219,13 +200,5 @@ proof fn is_a_cluster(sheet: [Char], index: Int, alphabet: Alphabet) {
   decreases sheet.size
 
   before = ended(sheet, alphabet.tables)
-  last_cluster_has_bytes(sheet, alphabet)
-  prove sheet[..before.size] == before and sheet[..sheet.size] == sheet
-  if index < units_in(before, alphabet).size {
-    is_a_cluster(before, index, alphabet)
-    prove every at in 0..before.size + 1 {
-      before[..at] == sheet[..at]
-        and (is_edge(sheet, at, alphabet.tables) or not is_edge(before, at, alphabet.tables))
-    }
-  }
+  if index < units_in(before, alphabet).size { is_a_cluster(before, index, alphabet) }
 }

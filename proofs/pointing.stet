@@ -27,7 +27,6 @@ pub proof fn fewer_marks_lose_nothing(
     }
   }
 
-  prove parts == parts[..at] + [parts[at]] + parts[at + 1..]
   a_mark_only_adds(parts[..at], parts[at], parts[at + 1..], alphabet)
   prove cover(wanted_in(pointed, alphabet), wanted_in(plainer, alphabet))
   if as_units(plainer_query.words) == wanted_in(plainer, alphabet) {
@@ -57,16 +56,12 @@ proof fn a_mark_only_adds(before: [Char], mark: Char, after: [Char], alphabet: A
   if after.last() is some(c) {
     rest = after[..after.size - 1]
     a_mark_only_adds(before, mark, rest, alphabet)
-    prove (before + [mark] + after)[..before.size + after.size] == before + [mark] + rest
-    prove (before + after)[..before.size + rest.size] == before + rest
     still_cover(
       extended([], before + [mark] + rest, alphabet),
       extended([], before + rest, alphabet),
       c,
       alphabet,
     )
-  } else {
-    prove (before + [mark])[..before.size] == before
   }
 }
 

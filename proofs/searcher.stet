@@ -18,7 +18,6 @@ pub fn search_chunks(edit searcher: Searcher, chunks: [List<u8>]) -> List<Span> 
   var found = List<Span>()
   spec var used = List<u8>()
   for at, chunk in chunks {
-    invariant identical(searcher.query, query)
     invariant searcher.partial.is_empty() or not is_utf8(searcher.partial)
     invariant is_utf8(used) and used + searcher.partial == joined(chunks[..at])
     invariant searcher.scan.chars == chars_of(used)
@@ -26,17 +25,12 @@ pub fn search_chunks(edit searcher: Searcher, chunks: [List<u8>]) -> List<Span> 
 
     spec all = searcher.partial + chunk
     prove chunks == chunks[..at] + [chunk] + chunks[at + 1..]
-    prove joined(chunks) == used + all + joined(chunks[at + 1..])
     proof utf8.middle_begins(used, all, joined(chunks[at + 1..]))
     found += searcher.push(chunk)
     spec more = all[..all.size - searcher.partial.size]
-    proof chars_join(used, more)
-    prove chunks[..at + 1] == chunks[..at] + [chunk]
-    prove used + more + searcher.partial == used + all
     spec used = used + more
   }
 
-  prove used + searcher.partial == joined(chunks)
   proof utf8.rest_is_valid(used, searcher.partial)
   found += searcher.finish()
   prove used == joined(chunks)

@@ -9,16 +9,12 @@ pub proof fn extends_in_steps(units: [Unit], first: [Char], second: [Char], alph
 
   if not second.is_empty() {
     extends_in_steps(units, first, second[..second.size - 1], alphabet)
-    prove (first + second)[..first.size + second.size - 1] == first + second[..second.size - 1]
   }
 }
 
 pub proof fn one_more_char(text: [Char], c: Char, alphabet: Alphabet) {
   claim units_in(text + [c], alphabet)
     == extended(units_in(text, alphabet), alphabet.tables.parts(c), alphabet)
-
-  prove alphabet.tables.decomposed(text + [c])
-    == alphabet.tables.decomposed(text) + alphabet.tables.parts(c)
 
   extends_in_steps([], alphabet.tables.decomposed(text), alphabet.tables.parts(c), alphabet)
 }
@@ -41,8 +37,6 @@ pub proof fn extends_the_end(start: [Unit], end: [Unit], parts: [Char], alphabet
 
   if parts.last() is some(c) {
     extends_the_end(start, end, parts[..parts.size - 1], alphabet)
-    rest = extended(end, parts[..parts.size - 1], alphabet)
-    prove followed_by(start + rest, c, alphabet) == start + followed_by(rest, c, alphabet)
   }
 }
 
@@ -66,11 +60,6 @@ proof fn a_base_ends_the_units(units: [Unit], parts: [Char], alphabet: Alphabet)
   spec longer = extended(units, parts, alphabet)
   claim every at in 0..units.size { longer[at] == units[at] }
   claim longer.size > units.size or has_gap_at(units, units.size - 1)
-
-  prove parts == [parts[0]] + parts[1..]
-  extends_in_steps(units, [parts[0]], parts[1..], alphabet)
-  prove extended(units, [parts[0]], alphabet) == followed_by(units, parts[0], alphabet)
-  earlier_units_stay(followed_by(units, parts[0], alphabet), parts[1..], alphabet)
 }
 
 // The last cluster adds units, and changes none.
@@ -83,12 +72,9 @@ pub proof fn last_cluster_adds(sheet: [Char], alphabet: Alphabet) {
   tables = alphabet.tables
   before = ended(sheet, tables)
   open = sheet[before.size..]
-  prove sheet == before + open
-  prove tables.decomposed(sheet) == tables.decomposed(before) + tables.decomposed(open)
   extends_in_steps([], tables.decomposed(before), tables.decomposed(open), alphabet)
   if not before.is_empty() {
     prove open == [open[0]] + open[1..]
-    prove tables.decomposed(open) == tables.parts(open[0]) + tables.decomposed(open[1..])
     a_base_ends_the_units(units_in(before, alphabet), tables.decomposed(open), alphabet)
   }
 }
