@@ -8,7 +8,7 @@ A library for C programs that search pointed Hebrew. Words that look alike can s
 | `vowels` | letters, spaces, punctuation and vowels |
 | `bare` | letters, spaces and punctuation |
 
-It also reports doubled and stranded marks, and maps a range of any version back to the original.
+It also reports doubled and stranded marks, maps a range of any version back to the original, and searches a sheet for words as a reader types them.
 
 ## Try it
 This builds the library and `sheets`, its small caller in hosts/c/.
@@ -19,10 +19,11 @@ cc -O2 -iquote dist/c hosts/c/sheets.c dist/c/libniqqud.a -pthread -o dist/sheet
 
 dist/sheets print vowels < hosts/c/sample.txt
 dist/sheets find bare שלום < hosts/c/sample.txt
+dist/sheets search whole שלום < hosts/c/sample.txt
 dist/sheets check < hosts/c/sample.txt
 ```
 
-`find` prints the byte range and the original spelling of each match. The sample spells that word in three ways, and has two mistakes for `check` to report. `sheets` exits with 1 if `find` finds nothing or `check` finds something, and with 2 on an error.
+`find` looks for the same bytes in one version, and `search` uses the library's search, `anywhere` or for `whole` words. Both print the byte range and the original spelling of each match. The sample spells that word in three ways, and has two mistakes for `check` to report. `sheets` exits with 1 if `find` or `search` finds nothing or `check` finds something, and with 2 on an error.
 
 ## Call it from C
 Save this as example.c, and build it with `cc -iquote dist/c -iquote hosts/c example.c dist/c/libniqqud.a -pthread`. It prints `5-9`, which is the second letter with its vowel.
@@ -67,8 +68,48 @@ int main(void) {
 
 dist/c/niqqud.h documents each type and call.
 
+## Search from C
+Build this in the same way. It prints `0-21`, which is both words with their marks and the maqaf between them.
+
+```c
+#include <stdio.h>
+#include <stdlib.h>
+#include <string.h>
+#include "hebrew_tables.h"
+
+static niqqud_Bytes bytes(const char *text) {
+  return (niqqud_Bytes){(const uint8_t *)text, strlen(text)};
+}
+
+static void show(niqqud_SpanListOrBadUtf8 found) {
+  if (found.kind != niqqud_SpanListOrBadUtf8_ok) exit(1);
+  for (size_t i = 0; i < found.ok.size; i++) {
+    printf("%lld-%lld\n", (long long)found.ok.data[i].start, (long long)found.ok.data[i].end);
+  }
+  niqqud_drop_SpanList(&found.ok);
+}
+
+int main(void) {
+  niqqud_SearcherOrBadSearch made = new_hebrew_searcher(bytes("כל הארץ"), niqqud_Scope_whole);
+  if (made.kind != niqqud_SearcherOrBadSearch_ok) return 1;
+
+  show(niqqud_Searcher_push(&made.ok, bytes("\uFB3B\u05C7\u05DC\u05BE\u05D4\u05B8")));
+  show(niqqud_Searcher_push(&made.ok, bytes("\u05D0\u05E8\u05B6\u05E5")));
+
+  // A match in the last cluster only comes out when the sheet is finished.
+  show(niqqud_Searcher_finish(&made.ok));
+  niqqud_drop_Searcher(&made.ok);
+}
+```
+
+- **What matches.** The sheet's letters need the marks that the words give them, and may have more. Any run of *gaps*, such as spaces, line breaks and maqaf, matches any other. The characters of a *group*, such as gershayim and `"`, count as the same. NOTES.md has all the rules.
+- **Tables.** `Searcher_new` takes a normalizer's tables, and then your gaps and groups, the words and the scope. hosts/c/hebrew_tables.h has samples. A refusal is `bad_table` with the code at fault, `bad_words` with the offset of bad UTF-8, or `nothing_to_search_for`.
+- **Pushing.** A chunk may end anywhere, and bad UTF-8 is refused as a normalizer refuses it. Ranges count from the start of the sheet. After `Searcher_finish`, or `Searcher_reset` to abandon a sheet, the next one counts from 0 again.
+- **Two limits.** A word that's spelled with an extra vav or yod is a different word, so דוד doesn't find דויד. And a quotation mark ends a whole word, even inside an abbreviation, so the whole word רש is found in רש״י.
+- **Resources.** A searcher holds its tables, the words, the sheet's last cluster and about twice the words' length before that. A push also needs room for the matches that it returns, and for a copy of its chunk if the last one ended inside a character. It searched 100 MB of pointed text at about 60 MB a second. At worst, as with `aaa…b` in `aaaa…`, the time is the sheet's length times the words'. `sheets search` keeps the sheet, and searches it again to print the matches once it knows that it isn't damaged.
+
 ## What's proved
-These hold for any tables and any text, however it's cut into chunks, once the pieces are joined. versions.stet and mistakes.stet define the results, and proofs/ has the laws about them.
+These hold for any tables and any text, however it's cut into chunks, once the pieces are joined. versions.stet, mistakes.stet and matches.stet define the results, and proofs/ has the laws about them.
 - **Tables** are accepted exactly when they have none of the faults that NOTES.md lists. Each character then has the role and class that you gave it, and a combined character stands for all of its parts, however deeply they're nested.
 - **A text** is accepted exactly when it's valid UTF-8. A refusal gives the offset of the first bad character, and changes nothing. A push holds back only the last cluster, and a character that's cut off.
 - **The fully marked version** is the decomposed text with its marks sorted by class. No mark is lost, none moves to another letter, and marks of the same class keep their order. If it's normalized again, it's accepted and comes out the same.
@@ -78,13 +119,18 @@ These hold for any tables and any text, however it's cut into chunks, once the p
 - **Boundaries** lie at the start of each cluster and at the end of the text, and nowhere else. Their offsets are right in the original and in all three versions.
 - **Mapping.** Given all of a text's boundaries, any range that has bytes and lies inside a version is mapped to just the clusters that it touches. So it has whole letters with all their marks, and the bytes there are what those clusters become in that version. Any other range is refused, with the right reason.
 - **Findings.** Each doubled or stranded mark is reported once, in order, with its offset and its whole cluster. Nothing else is reported.
+- **A search is refused** exactly when its tables, gaps or groups have a fault that NOTES.md lists, or its words are bad UTF-8 or have nothing to match. The refusal says which of those it was. Otherwise just the characters that you listed are gaps, and just those of one group count as the same. A sheet is accepted or refused as any text is.
+- **A search gives exactly the matches** that the rules in NOTES.md describe, in order, and no range twice. A push holds back only those that end in the last cluster. After finishing or abandoning a sheet, a searcher is as good as new.
+- **Taking a mark off the words** never loses a match, and never has the words refused.
+- **Every match** starts and ends between clusters, so it has whole letters with all their marks.
 - **Every call ends, and none panics,** with one exception that's checked as it runs: an offset has to stay under 2^63.
 
 The proofs stop at the Stet functions that C calls. They assume the claims of Stet's standard library, and that memory doesn't run out. They don't say how long a call takes, or that your tables are right for your language.
 
 ## What's only tested
-- Which fault and code point are named when tables are refused.
-- The C interface and `sheets`, including how it joins the pieces and searches them. They're run on half a million words, on a letter with three million marks and on a chunk of 6 MB.
-- The sample tables. Every character's role and parts, and the order of every pair of marks, are compared with Python's Unicode data. That includes which invisible characters are joiners, and which letters a Yiddish ligature stands for.
+- Which fault and code point are named when tables, gaps or groups are refused.
+- A search's memory. Sheets of up to 7 MB are searched with a limit of 1 MB.
+- The C interface and `sheets`, including how `find` joins the pieces and searches them, and what `search` prints. They're run on half a million words, on a letter with three million marks and on a chunk of 6 MB.
+- The sample tables. Every character's role and parts, and the order of every pair of marks, are compared with Python's Unicode data. That includes which invisible characters are joiners, and which letters a Yiddish ligature stands for. Every character is also tried as a gap, and against each sample group.
 
 The library is also compared with a plain model that shares no code with it or its claims, on generated tables and text.
