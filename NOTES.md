@@ -1,7 +1,7 @@
 # Notes
 
 ## Open questions
-None.
+- Should a wide range ever cut a letter? Its ticket counts the margin in bytes and says that it "takes as much as it can", but SPEC.md says that a mapped range always includes whole letters with all their marks. I kept that rule, so a wide range stops short of a cluster that doesn't fit. Bet with patah, a space and `x`, searched for `x` with a margin of 3, gives 4-6 and not 2-6, which would begin with the patah. None of the ticket's cases has a margin that ends inside a cluster.
 
 ## Rules that always hold
 1. The fully marked version never loses a mark, and no mark moves to another letter.
@@ -15,8 +15,10 @@ None.
 9. A word comes out the same whether it's typed with a Yiddish ligature or with its two letters.
 10. A search reports exactly the matches that the rules below describe, wherever the chunks are cut.
 11. Taking marks off the words never loses a match.
-12. Every match highlights whole letters with all their marks.
-13. A search's memory depends on the words and the longest cluster, and not on the sheet's length.
+12. Every match highlights whole letters with all their marks, and so does its wide range.
+13. A search's memory depends on the words, the longest cluster and the margin, and not on the sheet's length.
+14. A margin never changes which matches are found, or their order.
+15. A wide range contains its match, and reaches no more than the margin beyond it on either side.
 
 ## Other rules
 - The C program's tables decide what a vowel is. The sample tables keep dagesh, rafe and the shin and sin dots in the vowels-only version, and drop meteg with the chanting marks.
@@ -52,3 +54,12 @@ None.
 - The sample gaps are space, tab, CR, LF, U+00A0, U+2002 to U+200B, U+202F, U+2010 to U+2014, maqaf, paseq, sof pasuq, and `- , . : ; ? !`.
 - The sample groups are gershayim with `"`, U+201C and U+201D; geresh with `'`, U+2018 and U+2019; qamats with qamats qatan; holam with U+05BA; and each of A to Z with its small letter.
 - `sheets search` prints each CR and LF of a match as a space. For refused words it says `nothing to search for`. Like `find`, it prints no match of a damaged sheet.
+
+### Margins
+- A margin is from 0 to 1000 bytes. Any other is refused.
+- On each side of its match, a wide range takes as many whole clusters as fit in the margin. It stops at the first that doesn't fit, so it may take nothing.
+- It runs over line breaks and other matches, but not past either end of the sheet. What one side can't use isn't given to the other.
+- Matches aren't merged, even if their wide ranges overlap or are the same.
+- A match waits until whole characters have been pushed that reach more than the margin past it, or the sheet is finished.
+- With a MARGIN, `sheets search` prints the range, the wide range and the text of the wide range, with each CR and LF as a space.
+- It says `bad margin` if MARGIN is empty, isn't all digits or is over 1000, before it looks at the words. Leading zeros are allowed. A bad scope still gets the usage, whatever the margin.
