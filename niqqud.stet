@@ -1,11 +1,12 @@
 // Puts the combining marks of streaming text in a consistent order.
 
-part searcher, proofs/niqqud, proofs/highlighting, proofs/searcher
+part searcher, wide_searcher, proofs/niqqud, proofs/highlighting, proofs/searcher
 
 must only panic explicitly
 
 import ./alphabet { Alphabet, Group, are_valid_lists }
 import ./clusters { Output, Progress }
+import ./margins { Margin, WideMatch, WideScan }
 import ./matches { are_the_matches, as_ranges, as_units, found_in, found_so_far, wanted_in }
 import ./mistakes { findings_in, listed }
 import ./offsets { Boundary, Span, Version, advanced, map_span }

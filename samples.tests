@@ -2,7 +2,8 @@
 
 import ./alphabet { Group }
 import ./clusters { Output }
-import ./niqqud { Normalizer, Searcher }
+import ./margins { WideMatch }
+import ./niqqud { Normalizer, Searcher, WideSearcher }
 import ./offsets { Span }
 import ./search { Scope }
 import ./tables { CodeRange, Decomposition, Role, Tables }
@@ -85,6 +86,17 @@ pub fn hebrew_searcher(words: [u8], scope: Scope = :anywhere) -> Searcher {
 // Pushes a whole sheet in chunks, finishes it, and joins the matches.
 pub fn search_all(edit searcher: Searcher, sheet: [u8], chunk_size: Size = 1000) -> List<Span> {
   var found = List<Span>()
+  for chunk in sheet.chunks(chunk_size) { found += searcher.push(chunk) }
+  found + searcher.finish()
+}
+
+// The same, with a margin.
+pub fn search_widely(
+  edit searcher: WideSearcher,
+  sheet: [u8],
+  chunk_size: Size = 1000,
+) -> List<WideMatch> {
+  var found = List<WideMatch>()
   for chunk in sheet.chunks(chunk_size) { found += searcher.push(chunk) }
   found + searcher.finish()
 }

@@ -25,10 +25,10 @@ pub type Scan {
   // All that's been read, which is only kept in proofs.
   pub readonly chars: ProofOnly<List<Char>> = proof_only([]),
   pub readonly bytes_read: Int = 0,
-  cluster_start: Int = 0,
-  recent: List<Token> = [],  // The sheet's last tokens.
-  starts: List<Int> = [],    // Where the cluster of each of those starts.
-  settled: Size = 0,         // How many of them are in clusters that have ended.
+  pub readonly cluster_start: Int = 0,
+  recent: List<Token> = [],             // The sheet's last tokens.
+  pub readonly starts: List<Int> = [],  // Where the cluster of each of those starts.
+  settled: Size = 0,                    // How many of them are in clusters that have ended.
 }
 
 pub fn Scan.new() -> Scan { Scan {} }
@@ -76,7 +76,7 @@ pub fn Scan.finish(edit self, query: Query) -> List<Span> {
 }
 
 // Returns the matches whose last cluster this character ends.
-fn Scan.add(edit self, c: Char, query: Query) -> List<Span> {
+pub fn Scan.add(edit self, c: Char, query: Query) -> List<Span> {
   proved require @is_in_step(query)
   claim @is_in_step(query) and @chars == old @chars + [c]
   claim @bytes_read == old @bytes_read + c.utf8_size()
