@@ -5,9 +5,10 @@ import random
 import ./alphabet as search_alphabet { Group }
 import ./clusters { Output }
 import ./findings { Finding }
-import ./niqqud { Normalizer, Searcher }
+import ./margins { WideMatch }
+import ./niqqud { Normalizer, Searcher, WideSearcher }
 import ./offsets { Boundary, Span, Version, map_span }
-import ./samples { normalize, search_all }
+import ./samples { normalize, search_all, search_widely }
 import ./search { Scope }
 import ./tables { CodeRange, Decomposition, Role }
 
@@ -337,6 +338,38 @@ test "a search agrees with the model, however the sheet is cut" (seed: u32, scop
   }
 }
 
+// Takes in each cluster that lies wholly within the margin.
+fn widened(range: Span, boundaries: [Boundary], margin: Int) -> WideMatch {
+  near = boundaries
+    .map(each => each.original)
+    .filter(at => range.start - margin <= at <= range.end + margin)
+  WideMatch { range, wide: Span { start: near[0], end: near[near.size - 1] } }
+}
+
+test "a search with a margin agrees with the model, however the sheet is cut" (
+  seed: u32,
+  scope: Scope,
+) {
+  var rng = random.new(seed)
+  for _ in 0..5 {
+    model = random_model(edit rng)
+    lists = model.random_lists(edit rng)
+    choices = random_chars(edit rng, 2 + rng.below(8), alphabet)
+    sheet = random_chars(edit rng, 1 + rng.below(30), choices)
+    words = random_words(edit rng, sheet)
+    if model.items(words).all(item => lists.gaps.has(item.c)) { continue }
+
+    margin = if rng.below(8) == 0 { rng.below(1001) } else { rng.below(16) }
+    var searcher = WideSearcher.new(model.searcher(lists, words, scope), margin)
+    for chars in [sheet[..], words[..]] {
+      boundaries = model.output(chars).boundaries
+      expect search_widely(edit searcher, text_of(chars), 1 + rng.below(12))
+        == model.matches(lists, words, chars, scope)
+          .map(range => widened(range, boundaries, margin))
+    }
+  }
+}
+
 test "a search refuses the same bytes as a normalizer, at the same offset" (
   bytes: List<u8>,
   seed: u32,
@@ -344,10 +377,13 @@ test "a search refuses the same bytes as a normalizer, at the same offset" (
   var rng = random.new(seed)
   model = Model { roles: Map(), parts: Map() }
   var normalizer = model.normalizer(), searcher = model.searcher(Lists {}, ['a'], :anywhere)
+  var wide = WideSearcher.new(searcher, rng.below(5))
   _ = normalize(edit normalizer, bytes) catch refusal {
     expect search_all(edit searcher, bytes, 1 + rng.below(5)) fails refusal
+    expect search_widely(edit wide, bytes, 1 + rng.below(5)) fails refusal
     return
   }
 
   expect search_all(edit searcher, bytes, 1 + rng.below(5)).size == bytes.count(byte => byte == 'a')
+  expect search_widely(edit wide, bytes, 1 + rng.below(5)).size == bytes.count(byte => byte == 'a')
 }
