@@ -8,7 +8,7 @@
 static const char usage[] =
   "usage: sheets print marked|vowels|bare < SHEET\n"
   "       sheets find marked|vowels|bare WORDS < SHEET\n"
-  "       sheets search anywhere|whole WORDS < SHEET\n"
+  "       sheets search anywhere|whole WORDS [MARGIN] < SHEET\n"
   "       sheets check < SHEET";
 
 // As with grep, 1 means that `find` or `search` found nothing. It also means that `check` found
@@ -44,6 +44,19 @@ static niqqud_Scope parse_scope(const char *name) {
   if (strcmp(name, "anywhere") == 0) return niqqud_Scope_anywhere;
   if (strcmp(name, "whole") == 0) return niqqud_Scope_whole;
   quit(usage);
+}
+
+enum { NO_MARGIN = -1 };
+
+static int parse_margin(const char *digits) {
+  if (*digits == '\0') quit("bad margin");
+  int margin = 0;
+  for (const char *digit = digits; *digit; digit++) {
+    if (*digit < '0' || *digit > '9') quit("bad margin");
+    margin = 10 * margin + (*digit - '0');
+    if (margin > niqqud_max_margin) quit("bad margin");
+  }
+  return margin;
 }
 
 static niqqud_Text text_of(const niqqud_Output *output, niqqud_Version version) {
@@ -226,13 +239,42 @@ static void print_matches(niqqud_Searcher *searcher, const Buffer *sheet) {
   } while (size > 0);
 }
 
+// As `next_matches`, with a margin.
+static niqqud_WideMatchList next_wide_matches(niqqud_WideSearcher *searcher, const void *chunk,
+                                              size_t size) {
+  niqqud_WideMatchListOrBadUtf8 result = size == 0
+    ? niqqud_WideSearcher_finish(searcher)
+    : niqqud_WideSearcher_push(searcher, (niqqud_Bytes){chunk, size});
+  if (result.kind != niqqud_WideMatchListOrBadUtf8_ok) refuse_text(IN_SHEET, result.failed);
+  return result.ok;
+}
+
+static void print_wide_matches(const niqqud_Searcher *searcher, int margin, const Buffer *sheet) {
+  niqqud_WideSearcherOrBadMargin made = niqqud_WideSearcher_new(searcher, margin);
+  if (made.kind != niqqud_WideSearcherOrBadMargin_ok) quit("bug: the margin is refused");
+
+  size_t at = 0, size;
+  do {
+    size = sheet->size - at < CHUNK_SIZE ? sheet->size - at : CHUNK_SIZE;
+    niqqud_WideMatchList matches = next_wide_matches(&made.ok, sheet->data + at, size);
+    for (size_t i = 0; i < matches.size; i++) {
+      printf("%" PRId64 "-%" PRId64 " ", matches.data[i].range.start, matches.data[i].range.end);
+      print_on_one_line(matches.data[i].wide, sheet);
+    }
+    niqqud_drop_WideMatchList(&matches);
+    at += size;
+  } while (size > 0);
+  niqqud_drop_WideSearcher(&made.ok);
+}
+
 // Like `find`, this prints no match of a damaged sheet. Holding the matches until the end could
 // take 16 times as much memory as the sheet, so it searches a second time to print them.
-static int search(niqqud_Scope scope, const char *words) {
+static int search(niqqud_Scope scope, const char *words, int margin) {
   niqqud_Searcher searcher = new_searcher(scope, words);
   Buffer sheet = {0};
   bool has_match = read_sheet(&searcher, &sheet);
-  if (has_match) print_matches(&searcher, &sheet);
+  if (has_match && margin == NO_MARGIN) print_matches(&searcher, &sheet);
+  else if (has_match) print_wide_matches(&searcher, margin, &sheet);
 
   free(sheet.data);
   niqqud_drop_Searcher(&searcher);
@@ -245,7 +287,10 @@ static int run(niqqud_Normalizer *normalizer, int count, char **args) {
   if (count == 3 && strcmp(args[0], "find") == 0) {
     return find(normalizer, parse_version(args[1]), args[2]);
   }
-  if (count == 3 && strcmp(args[0], "search") == 0) return search(parse_scope(args[1]), args[2]);
+  if ((count == 3 || count == 4) && strcmp(args[0], "search") == 0) {
+    niqqud_Scope scope = parse_scope(args[1]);
+    return search(scope, args[2], count == 4 ? parse_margin(args[3]) : NO_MARGIN);
+  }
   quit(usage);
 }
 

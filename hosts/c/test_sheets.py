@@ -236,6 +236,50 @@ class Search(unittest.TestCase):
         self.assertEqual(sheets("a", "search", "bare", "a")[0], 2)
 
 
+class Margins(unittest.TestCase):
+    def assert_prints(self, sheet, words, margin, *lines):
+        expected = (0 if lines else 1, "".join(line + "\n" for line in lines))
+        self.assertEqual(sheets(sheet, "search", "anywhere", words, str(margin)), expected)
+
+    def test_a_little_of_the_sheet_is_shown_on_each_side(self):
+        self.assert_prints("one two three", "two", 2, "4-7 2-9 e two t")
+        self.assert_prints("one two three", "two", 0, "4-7 4-7 two")
+        self.assert_prints("one two three", "two", 1000, "4-7 0-13 one two three")
+        self.assertEqual(sheets("one two three", "search", "anywhere", "two"), (0, "4-7 two\n"))
+
+    def test_the_margin_counts_bytes(self):
+        self.assert_prints("שמע ישראל יי אלהינו", "ישראל", 5, "7-17 2-22 מע ישראל יי")
+
+    def test_only_whole_letters_with_their_marks_are_shown(self):
+        sheet = "".join(["כ", DAGESH, QAMATS, LAMED, MAQAF, "ה", QAMATS, ALEF, QAMATS, "ר", SEGOL, "ץ"])
+        for margin in range(4, 10):
+            self.assert_prints(sheet, "הארץ", margin, f"10-24 6-24 {sheet[3:]}")
+        for margin in range(6, 10):
+            self.assert_prints(sheet, "כל", margin, f"0-8 0-14 {sheet[:7]}")
+        self.assert_prints(sheet, "הארץ", 10, f"10-24 0-24 {sheet}")
+        self.assert_prints(f"{BET}{PATAH} x", "x", 3, "5-6 4-6  x")
+
+    def test_line_breaks_are_printed_as_spaces(self):
+        self.assert_prints("ab\r\ncd\nef", "cd", 3, "4-6 1-9 b  cd ef")
+
+    def test_matches_are_not_merged(self):
+        self.assert_prints("aaa", "aa", 5, "0-2 0-3 aaa", "1-3 0-3 aaa")
+        self.assert_prints("aaa", "b", 5)
+
+    def test_a_bad_margin_is_refused_before_the_words(self):
+        margins = ["-1", "1001", "5x", "", "+5", " 5", "-0", "0x5", "\u0665", str(2**32 + 5), str(2**64 + 5)]
+        for margin, words in itertools.product(margins, ["a", "", b"\xff"]):
+            self.assertEqual(sheets("a", "search", "anywhere", words, margin), (2, "bad margin\n"))
+        self.assert_prints("abc", "a", "0" * 30 + "1", "0-1 0-2 ab")
+
+    def test_other_trouble_is_as_without_a_margin(self):
+        for sheet, scope, words in [
+                (b"a " * 20_000 + b"\xff", "whole", "a"), (b"a b\xd7", "whole", "a"), ("", "whole", "a"),
+                ("a", "whole", " "), ("a", "whole", b"a\xff"), ("a", "bare", "a")]:
+            self.assertEqual(sheets(sheet, "search", scope, words, "1"), sheets(sheet, "search", scope, words))
+        self.assertEqual(sheets("a", "search", "whole", "a", "1", "1"), sheets("a"))
+
+
 class AgainstPython(unittest.TestCase):
     """Python's Unicode data shares nothing with the library or the sample tables."""
 
