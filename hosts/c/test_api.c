@@ -135,12 +135,18 @@ static void test_a_letter_is_refused_as_a_gap(void) {
   assert(made.failed.bad_table.code == 0x05D0);
 }
 
+static uint8_t *repeated(const char *piece, size_t size) {
+  uint8_t *sheet = malloc(size);
+  assert(sheet);
+  const size_t step = strlen(piece);
+  for (size_t at = 0; at < size; at += step) memcpy(sheet + at, piece, step);
+  return sheet;
+}
+
 // Searches a sheet that repeats `piece`, with a limit on memory that's far less than its size.
 static size_t count_matches(const char *words, const char *piece, size_t count, size_t chunk_size) {
   const size_t size = count * strlen(piece);
-  uint8_t *sheet = malloc(size);
-  assert(sheet);
-  for (size_t at = 0; at < size; at += strlen(piece)) memcpy(sheet + at, piece, strlen(piece));
+  uint8_t *sheet = repeated(piece, size);
 
   static niqqud_Heap heap;
   static niqqud_SearcherOrBadSearch made;
@@ -171,6 +177,93 @@ static void test_a_searchs_memory_does_not_grow_with_the_sheet(void) {
   assert(count_matches("ב א", "\u05B7\u034F", count, 4099) == 0);
 }
 
+// The plain searcher is dropped first, to show that the result doesn't need it.
+static niqqud_WideSearcherOrBadMargin new_wide_searcher(const char *words, int64_t margin) {
+  niqqud_SearcherOrBadSearch plain = new_hebrew_searcher(bytes_of(words), niqqud_Scope_anywhere);
+  assert(plain.kind == niqqud_SearcherOrBadSearch_ok);
+  niqqud_WideSearcherOrBadMargin made = niqqud_WideSearcher_new(&plain.ok, margin);
+  niqqud_drop_Searcher(&plain.ok);
+  return made;
+}
+
+static void expect_wide_match(niqqud_WideMatchListOrBadUtf8 result, niqqud_WideMatch expected) {
+  assert(result.kind == niqqud_WideMatchListOrBadUtf8_ok && result.ok.size == 1);
+  assert(memcmp(result.ok.data, &expected, sizeof expected) == 0);
+  niqqud_drop_WideMatchList(&result.ok);
+}
+
+static void test_wide_matches_come_as_the_sheet_is_pushed(void) {
+  niqqud_WideSearcherOrBadMargin made = new_wide_searcher("ab", 2);
+  assert(made.kind == niqqud_WideSearcherOrBadMargin_ok);
+  expect_wide_match(niqqud_WideSearcher_push(&made.ok, bytes_of("x ab yz ab")),
+                    (niqqud_WideMatch){.range = {2, 4}, .wide = {0, 6}});
+  expect_wide_match(niqqud_WideSearcher_finish(&made.ok),
+                    (niqqud_WideMatch){.range = {8, 10}, .wide = {6, 10}});
+
+  niqqud_WideMatchListOrBadUtf8 pushed = niqqud_WideSearcher_push(&made.ok, bytes_of("ab"));
+  assert(pushed.kind == niqqud_WideMatchListOrBadUtf8_ok && pushed.ok.size == 0);
+  niqqud_drop_WideMatchList(&pushed.ok);
+  expect_wide_match(niqqud_WideSearcher_finish(&made.ok),
+                    (niqqud_WideMatch){.range = {0, 2}, .wide = {0, 2}});
+  niqqud_drop_WideSearcher(&made.ok);
+}
+
+static void test_a_bad_margin_is_refused(void) {
+  const int64_t margins[] = {-1, 1001, INT64_MIN, INT64_MAX};
+  for (size_t i = 0; i < COUNT(margins); i++) {
+    niqqud_WideSearcherOrBadMargin made = new_wide_searcher("ab", margins[i]);
+    assert(made.kind == niqqud_WideSearcherOrBadMargin_failed && made.failed.margin == margins[i]);
+  }
+}
+
+// As `count_matches`, with the largest margin.
+static size_t count_wide_matches(const char *words, const char *piece, size_t count, size_t chunk_size) {
+  const size_t size = count * strlen(piece);
+  uint8_t *sheet = repeated(piece, size);
+  niqqud_SearcherOrBadSearch plain = new_hebrew_searcher(bytes_of(words), niqqud_Scope_whole);
+  assert(plain.kind == niqqud_SearcherOrBadSearch_ok);
+
+  static niqqud_Heap heap;
+  static niqqud_WideSearcherOrBadMargin made;
+  static niqqud_WideMatchListOrBadUtf8 pushed;
+  heap.limit = 1 << 20;
+  assert(niqqud_TRY(&heap, made = niqqud_WideSearcher_new(&plain.ok, niqqud_max_margin)) == niqqud_RETURNED);
+  assert(made.kind == niqqud_WideSearcherOrBadMargin_ok);
+
+  size_t matches = 0;
+  for (size_t at = 0; at < size; at += chunk_size) {
+    niqqud_Bytes chunk = {sheet + at, size - at < chunk_size ? size - at : chunk_size};
+    assert(niqqud_TRY(&heap, pushed = niqqud_WideSearcher_push(&made.ok, chunk)) == niqqud_RETURNED);
+    assert(pushed.kind == niqqud_WideMatchListOrBadUtf8_ok);
+    matches += pushed.ok.size;
+    assert(niqqud_TRY(&heap, niqqud_drop_WideMatchList(&pushed.ok)) == niqqud_RETURNED);
+  }
+
+  assert(niqqud_TRY(&heap, pushed = niqqud_WideSearcher_finish(&made.ok)) == niqqud_RETURNED);
+  assert(pushed.kind == niqqud_WideMatchListOrBadUtf8_ok);
+  matches += pushed.ok.size;
+  assert(niqqud_TRY(&heap, niqqud_drop_WideMatchList(&pushed.ok)) == niqqud_RETURNED);
+  assert(niqqud_TRY(&heap, niqqud_drop_WideSearcher(&made.ok)) == niqqud_RETURNED);
+  niqqud_drop_Searcher(&plain.ok);
+  free(sheet);
+  return matches;
+}
+
+static void test_a_margins_memory_does_not_grow_with_the_sheet(void) {
+  const size_t count = 1000000;
+  assert(count_wide_matches("ב ב", "\u05D1\u05BC\u05B7 ", count, 4099) == count - 1);
+  assert(count_wide_matches("ב א", "\u05D1\u05BC\u05B7 ", count, 7 * count) == 0);
+  assert(count_wide_matches("ב א", " \u05B7\u05BE", count, 4099) == 0);
+  assert(count_wide_matches("ב א", "\u05B7\u034F", count, 4099) == 0);
+
+  // Here each match is longer than the limit, and has a cluster at every byte.
+  char *piece = (char *)repeated(" ", 2 * count + 1);
+  piece[0] = 'a';
+  piece[2 * count] = '\0';
+  assert(count_wide_matches("a a", piece, 3, 4099) == 2);
+  free(piece);
+}
+
 int main(void) {
   test_bad_tables_are_refused();
   test_the_callers_classes_are_copied_and_used();
@@ -181,4 +274,7 @@ int main(void) {
   test_a_searcher_survives_bad_utf8();
   test_a_letter_is_refused_as_a_gap();
   test_a_searchs_memory_does_not_grow_with_the_sheet();
+  test_wide_matches_come_as_the_sheet_is_pushed();
+  test_a_bad_margin_is_refused();
+  test_a_margins_memory_does_not_grow_with_the_sheet();
 }

@@ -1,4 +1,5 @@
 """Runs the built C caller, whose path is in SHEETS."""
+import bisect
 import itertools
 import os
 import random
@@ -431,6 +432,22 @@ class SampleSearch(unittest.TestCase):
                     expected.add((items[start][2][0], items[end - 1][2][1]))
             self.assertTrue(self.ranges(sheet, scope, words) == sorted(expected), f"{scope} {words!a}")
 
+    def test_random_text_with_a_margin(self):
+        rng = random.Random(6)
+        chars = [*f"{ALEF}{VAV}h\u1e24\u05f0\ufb4b😀 \r\n{MAQAF}\u200f", PATAH, HOLAM, ETNAHTA]
+        sheet = PATAH + "".join(rng.choices(chars, k=30_000))
+        edges = sorted({0, *(offset for item in self.items(sheet) for offset in item[2])})
+        one_line = re.sub("[\r\n]", " ", sheet).encode()
+        for margin, scope, words in itertools.product(
+                [*range(9), 50, 999, 1000], ["anywhere", "whole"], [VAV + VAV, f"h {ALEF}"]):
+            lines = []
+            for start, end in self.ranges(sheet, scope, words):
+                low = edges[bisect.bisect_left(edges, start - margin)]
+                high = edges[bisect.bisect_right(edges, end + margin) - 1]
+                lines.append(f"{start}-{end} {low}-{high} {one_line[low:high].decode()}\n")
+            printed = sheets(sheet, "search", scope, words, str(margin))
+            self.assertTrue(printed == (0, "".join(lines)), f"{scope} {words!a} {margin}")
+
 
 class Spellings(unittest.TestCase):
     """Types the same random text in two ways that look alike."""
@@ -491,11 +508,31 @@ class LargeSheets(unittest.TestCase):
         expected = f"0-{len(sheet.encode())} {sheet}\n"
         self.assertTrue(sheets(sheet, "search", "whole", f"{BET}{PATAH} {ALEF}") == (0, expected))
 
+        size, dots = len(sheet.encode()), "." * 1000
+        expected = f"1001-{size + 1001} 1-{size + 2001} {dots}{sheet}{dots}\n"
+        self.assertTrue(sheets(f"x{dots}{sheet}{dots}x", "search", "whole", f"{BET} {ALEF}", "1000") == (0, expected))
+
+    def test_a_margin_leaves_out_a_long_cluster(self):
+        cluster = BET + PATAH * 1_000_000
+        at = len(cluster.encode())
+        expected = f"{at + 1}-{at + 2} {at}-{at + 3} (x)\n"
+        self.assertEqual(sheets(f"{cluster}(x){cluster}", "search", "whole", "x", "1000"), (0, expected))
+
+    def test_a_match_at_every_byte_with_the_largest_margin(self):
+        size = 20_000
+        ranges = ((at, max(at - 1000, 0), min(at + 1001, size)) for at in range(size))
+        expected = "".join(f"{at}-{at + 1} {low}-{high} {'a' * (high - low)}\n" for at, low, high in ranges)
+        self.assertTrue(sheets("a" * size, "search", "anywhere", "a", "1000") == (0, expected))
+
     def test_a_search_for_very_long_words(self):
         words = " ".join(map(str, range(20_000)))
         before = "x " * 2_000_000
         expected = f"{len(before)}-{len(before + words)} {words}\n"
         self.assertTrue(sheets(before + words + " x", "search", "whole", words) == (0, expected))
+
+        end = len(before + words)
+        expected = f"{len(before)}-{end} {len(before) - 1000}-{end + 2} {before[-1000:]}{words} x\n"
+        self.assertTrue(sheets(before + words + " x", "search", "whole", words, "1000") == (0, expected))
 
 
 if __name__ == "__main__":
