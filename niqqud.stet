@@ -19,6 +19,7 @@ import ./utf8 {
   valid_size, whole_chars,
 }
 import ./versions { cluster_starts, comes_after, edges, ended, is_edge, lie_at, version_of }
+import ./wide_ranges { are_settled, is_widest, ranges_of }
 
 // The character that starts at this offset in the original is malformed or cut off.
 pub data BadUtf8 { offset: Int }

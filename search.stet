@@ -67,6 +67,10 @@ pub fn Scan.read(edit self, text: Str, query: Query) -> List<Span> {
 pub fn Scan.finish(edit self, query: Query) -> List<Span> {
   proved require @is_in_step(query)
   claim found_so_far(old @chars, query) + as_ranges(result) == found_in(old @chars, query)
+  claim every span in result {
+    (old @starts).has(span.start) and span.end == old @bytes_read
+  }
+
   claim identical(self, Scan.new())
 
   proof matches.last_cluster_ends(@chars, query.alphabet)
@@ -81,6 +85,12 @@ pub fn Scan.add(edit self, c: Char, query: Query) -> List<Span> {
   claim @is_in_step(query) and @chars == old @chars + [c]
   claim @bytes_read == old @bytes_read + c.utf8_size()
   claim found_so_far(old @chars, query) + as_ranges(result) == found_so_far(@chars, query)
+  claim every span in result {
+    (old @starts).has(span.start) and span.end == old @bytes_read
+  }
+
+  claim result.is_empty() or @cluster_start == old @bytes_read
+  claim every start in @starts { (old @starts).has(start) or start == @cluster_start }
 
   proof matches.next_char(@chars, c, query.alphabet)
   proof matches.settled_matches_stay(@chars, c, settled_in(@chars, query.alphabet), query)
@@ -107,6 +117,8 @@ fn Scan.append(edit self, original: Char, parts: [Char], query: Query) {
   claim @settled == old @settled
     and @cluster_start == old @cluster_start
     and @recent.size >= old @recent.size
+  claim (old @starts).is_prefix_of(@starts)
+  claim every at in old @starts.size..@starts.size { @starts[at] == @cluster_start }
 
   spec units = units_in(@chars, query.alphabet)
   spec dropped = @dropped(query)
@@ -127,12 +139,14 @@ fn Scan.matches_in_cluster(self, count: Size, end: Int, query: Query) -> List<Sp
   proved require matches.end_at(@chars, dropped + @settled, dropped + count, end, query.alphabet)
   claim found_among(@chars, dropped + @settled, query) + as_ranges(result)
     == found_among(@chars, dropped + count, query)
+  claim every span in result { @starts[..count].has(span.start) and span.end == end }
 
   spec earlier = found_among(@chars, dropped + @settled, query)
   proof matches.ends_no_later(@chars, dropped + @settled, query)
   var found = List<Span>()
   for last in @settled..count {
     invariant earlier + as_ranges(found) == found_among(@chars, dropped + last, query)
+    invariant every span in found { @starts[..count].has(span.start) and span.end == end }
 
     first = last + 1 - query.words.size
     proof fits_in_the_end(units_in(@chars, query.alphabet), dropped, first, query)
@@ -156,6 +170,7 @@ fn Scan.settle(edit self, count: Size, query: Query) {
   claim @chars == old @chars
     and @bytes_read == old @bytes_read
     and @cluster_start == old @cluster_start
+  claim every start in @starts { (old @starts).has(start) }
 
   @settled = count
   unneeded = count - query.words.size

@@ -27,9 +27,9 @@ pub proof fn last_cluster_ends(sheet: [Char], alphabet: Alphabet) {
   }
 }
 
-proof fn lies_inside(sheet: [Char], index: Int, alphabet: Alphabet) {
+pub proof fn lies_inside(sheet: [Char], index: Int, alphabet: Alphabet) {
   spec cluster = cluster_of(sheet, index, alphabet)
-  claim cluster.start <= cluster.end <= size_of(sheet)
+  claim 0 <= cluster.start <= cluster.end <= size_of(sheet)
 
   decreases sheet.size
 
@@ -99,7 +99,7 @@ pub proof fn ends_no_later(sheet: [Char], count: Int, query: Query) {
 }
 
 // Later units are never in earlier clusters.
-proof fn clusters_rise(sheet: [Char], a: Int, b: Int, alphabet: Alphabet) {
+pub proof fn clusters_rise(sheet: [Char], a: Int, b: Int, alphabet: Alphabet) {
   require a <= b
   claim cluster_of(sheet, a, alphabet).start <= cluster_of(sheet, b, alphabet).start
   claim cluster_of(sheet, a, alphabet).end <= cluster_of(sheet, b, alphabet).end

@@ -25,3 +25,22 @@ proof fn fits_in_the_end(units: [Unit], dropped: Int, first: Int, query: Query) 
   require 0 <= dropped <= units.size, dropped == 0 or first > 0
   claim fits_at(units[dropped..], first, query) == fits_at(units, dropped + first, query)
 }
+
+// Its starts are in order, and none is past the last cluster's.
+pub proof fn starts_rise(scan: Scan, query: Query) {
+  require scan.is_in_step(query)
+  claim every start in scan.starts {
+    0 <= scan.starts[0] <= start <= scan.starts[scan.starts.size - 1] <= scan.cluster_start
+  }
+
+  dropped = scan.dropped(query)
+  last = scan.starts.size - 1
+  prove every at, start in scan.starts {
+    0 <= scan.starts[0] <= start <= scan.starts[last] <= scan.cluster_start
+  } by {
+    matches.lies_inside(scan.chars, dropped, query.alphabet)
+    matches.clusters_rise(scan.chars, dropped, dropped + at, query.alphabet)
+    matches.clusters_rise(scan.chars, dropped + at, dropped + last, query.alphabet)
+    matches.lies_inside(ended(scan.chars, query.alphabet.tables), dropped + last, query.alphabet)
+  }
+}
