@@ -1,6 +1,7 @@
 // Puts the combining marks of streaming text in a consistent order.
 
 part searcher, wide_searcher, proofs/niqqud, proofs/highlighting, proofs/searcher
+part proofs/wide_searcher
 
 must only panic explicitly
 

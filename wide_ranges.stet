@@ -6,7 +6,7 @@ part proofs/wide_ranges
 import ./alphabet { Alphabet }
 import ./margins { WideMatch }
 import ./matches { Range, is_between_clusters }
-import ./utf8 { size_of }
+import ./utf8 { chars_of, size_of }
 import ./versions { ended, is_edge }
 
 // The matches without their wide ranges.

@@ -78,3 +78,21 @@ pub spec fn are_settled(
       and each.range.end + margin < size_of(sheet)
   }
 }
+
+// The bytes from one place between clusters to a later one are inside the sheet, and valid UTF-8.
+pub proof fn is_text_between(bytes: [u8], start: Int, end: Int, alphabet: Alphabet) {
+  require is_utf8(bytes), start <= end
+  require is_between_clusters(start, chars_of(bytes), alphabet)
+  require is_between_clusters(end, chars_of(bytes), alphabet)
+  claim 0 <= start and end <= bytes.size and is_utf8(bytes[start..end])
+
+  sheet = chars_of(bytes)
+  prove every at in 0..sheet.size + 1 {
+    0 <= size_of(sheet[..at]) <= bytes.size and is_utf8(bytes[..size_of(sheet[..at])])
+  } by {
+    utf8.cuts_after(bytes, sheet[..at], sheet[at..])
+  }
+
+  prove bytes[..end] == bytes[..start] + bytes[start..end]
+  utf8.rest_is_valid(bytes[..start], bytes[start..end])
+}

@@ -1,0 +1,72 @@
+// The law about searching a whole sheet with a margin. Nothing calls `search_chunks_widely`, which
+// makes the calls that a C program does.
+
+part of niqqud
+
+// Whatever the margin, and however a sheet is cut, the search gives the same matches as
+// `search_chunks`, and each has the wide range that wide_ranges.stet describes.
+pub fn search_chunks_widely(edit searcher: WideSearcher, chunks: [List<u8>]) -> List<WideMatch> {
+  proved require searcher.is_fresh()
+  spec query = old searcher.query
+  spec margin = old searcher.wide.margin
+  spec bytes = joined(chunks)
+  spec sheet = chars_of(bytes)
+  claim identical(searcher.query, query) and searcher.wide.margin == margin
+  claim succeeds == is_utf8(bytes)
+  claim if succeeds {
+    searcher.is_fresh() and are_the_matches(ranges_of(result), sheet, query)
+  }
+
+  claim if succeeds {
+    every each in result { is_widest(each, margin, sheet, query.alphabet) }
+  }
+
+  // A caller can copy each wide range out of the sheet as text, and it has the match and fits a
+  // row.
+  claim if succeeds {
+    every each in result {
+      0 <= each.wide.start <= each.range.start
+        and each.range.end <= each.wide.end <= bytes.size
+        and each.range.start - each.wide.start <= margin
+        and each.wide.end - each.range.end <= margin
+        and each.wide.start < each.wide.end
+        and is_utf8(bytes[each.wide.start..each.wide.end])
+    }
+  }
+
+  var found = List<WideMatch>()
+  spec var used = List<u8>()
+  for at, chunk in chunks {
+    invariant identical(searcher.query, query) and searcher.wide.margin == margin
+    invariant searcher.partial.is_empty() or not is_utf8(searcher.partial)
+    invariant is_utf8(used) and used + searcher.partial == joined(chunks[..at])
+    invariant searcher.wide.scan.chars == chars_of(used)
+    invariant ranges_of(found) == searcher.wide.given(query)
+    invariant are_settled(found, margin, searcher.wide.scan.chars, query.alphabet)
+
+    spec all = searcher.partial + chunk
+    prove chunks == chunks[..at] + [chunk] + chunks[at + 1..]
+    proof utf8.middle_begins(used, all, joined(chunks[at + 1..]))
+    next = searcher.push(chunk)
+    spec more = all[..all.size - searcher.partial.size]
+    proof wide_ranges.stay_widest(found, margin, chars_of(used), chars_of(more), query.alphabet)
+    found += next
+    spec used = used + more
+  }
+
+  proof utf8.rest_is_valid(used, searcher.partial)
+  found += searcher.finish()
+  prove used == bytes
+  prove ranges_of(found) == found_in(sheet, query)
+  proof matches.lists_the_matches(sheet, query)
+  prove every at, each in found {
+    0 <= each.wide.start < each.wide.end <= bytes.size
+      and is_utf8(bytes[each.wide.start..each.wide.end])
+  } by {
+    prove found_in(sheet, query).has(ranges_of(found)[at])
+    matches.highlights_whole_clusters(sheet, ranges_of(found)[at], query)
+    wide_ranges.is_text_between(bytes, each.wide.start, each.wide.end, query.alphabet)
+  }
+
+  found
+}
