@@ -62,11 +62,9 @@ pub fn WideScan.read(edit self, text: Str, query: Query) -> List<WideMatch> {
 
   var found = List<WideMatch>()
   for c in text.chars {
-    invariant @is_in_step(query) and @margin == old @margin
     invariant @scan.chars + _rest.char_list() == old @scan.chars + text.char_list()
     invariant @scan.bytes_read == old @scan.bytes_read + text.size - _rest.size
     invariant (old self).given(query) + ranges_of(found) == @given(query)
-    invariant are_settled(found, @margin, @scan.chars, query.alphabet)
 
     proof wide_ranges.stay_widest(found, @margin, @scan.chars, [c], query.alphabet)
     found += @add(c, query)
@@ -113,20 +111,20 @@ fn WideScan.add(edit self, c: Char, query: Query) -> List<WideMatch> {
   @release(proof_only(alphabet))
 }
 
+// Queues new matches, each with the start of its wide range.
 fn WideScan.hold(edit self, ranges: [Span]) {
   proved require every range in ranges { has_opening(@openings, range.start) }
   claim identical(self, WideScan { ..old self, waiting: @waiting })
   claim has_added(@waiting.items(), (old @waiting).items(), ranges, @openings)
 
-  for at, range in ranges {
-    invariant has_added(@waiting.items(), (old @waiting).items(), ranges[..at], @openings)
-
+  for range in ranges {
     opening = @openings.last_where(each => each.start == range.start)
       else panic("a match starts at one of the scan's starts")
     @waiting.push_back(WideMatch { range, wide: Span { ..range, start: opening.wide_start } })
   }
 }
 
+// Adds the last cluster's start if it's new, and drops the edges that are beyond its margin.
 fn WideScan.follow_edges(edit self, alphabet: ProofOnly<Alphabet>) {
   spec last = (old @edges).items().last() else 0
   proved require last <= @scan.cluster_start
@@ -147,6 +145,7 @@ fn WideScan.follow_edges(edit self, alphabet: ProofOnly<Alphabet>) {
   }
 }
 
+// Adds an opening once the last cluster has a token, and drops those that the scan has dropped.
 fn WideScan.follow_starts(edit self, alphabet: ProofOnly<Alphabet>) {
   proved require @has_edges(alphabet)
   proved require are_openings(@openings, @scan.cluster_start, @margin, @scan.chars, alphabet)
@@ -168,8 +167,8 @@ fn WideScan.follow_starts(edit self, alphabet: ProofOnly<Alphabet>) {
   }
 }
 
-// The last character is the first to go past these matches' margins, so its cluster is the first
-// that doesn't fit.
+// Returns the matches whose margin the last character has gone past. It's the first to do so, so
+// its cluster is the first that doesn't fit.
 fn WideScan.release(edit self, alphabet: ProofOnly<Alphabet>) -> List<WideMatch> {
   proved require @holds_from(@scan.cluster_start - @margin, alphabet)
   proved require @scan.bytes_read == size_of(@scan.chars)
@@ -183,8 +182,6 @@ fn WideScan.release(edit self, alphabet: ProofOnly<Alphabet>) -> List<WideMatch>
   var found = List<WideMatch>()
   while @waiting.first() is some(next) and @scan.bytes_read - next.range.end > @margin {
     invariant @holds_from(@scan.cluster_start - @margin, alphabet)
-    invariant ranges_of(found) + ranges_of(@waiting.items()) == ranges_of((old @waiting).items())
-    invariant are_settled(found, @margin, @scan.chars, alphabet)
     decreases @waiting.size
 
     found.push(ending_at(next, @scan.cluster_start))

@@ -41,6 +41,5 @@ pub proof fn starts_rise(scan: Scan, query: Query) {
     matches.lies_inside(scan.chars, dropped, query.alphabet)
     matches.clusters_rise(scan.chars, dropped, dropped + at, query.alphabet)
     matches.clusters_rise(scan.chars, dropped + at, dropped + last, query.alphabet)
-    matches.lies_inside(ended(scan.chars, query.alphabet.tables), dropped + last, query.alphabet)
   }
 }

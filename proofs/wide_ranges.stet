@@ -17,9 +17,6 @@ pub proof fn last_edges(sheet: [Char], alphabet: Alphabet) {
   before = ended(sheet, alphabet.tables)
   prove sheet[..before.size] == before and sheet[..sheet.size] == sheet
   sizes_rise(sheet, before.size, sheet.size)
-  prove every at in 0..before.size + 1 { 0 <= size_of(sheet[..at]) <= start } by {
-    sizes_rise(sheet, at, before.size)
-  }
 }
 
 // More text changes no place before the end, nor the start of the sheet.
@@ -30,25 +27,11 @@ pub proof fn edges_stay(sheet: [Char], more: [Char], alphabet: Alphabet) {
         == is_between_clusters(offset, sheet, alphabet)
     }
   }
-
-  longer = sheet + more
-  prove every at in 0..sheet.size + 1 { longer[..at] == sheet[..at] }
-  prove every at in sheet.size..longer.size + 1 { size_of(longer[..at]) >= size_of(sheet) } by {
-    sizes_rise(longer, sheet.size, at)
-  }
-
-  prove sheet[..sheet.size] == sheet
-  prove size_of(sheet[..0]) == 0 and size_of(longer[..0]) == 0
-  prove every at in 0..sheet.size {
-    is_edge(longer, at, alphabet.tables) == is_edge(sheet, at, alphabet.tables)
-  }
 }
 
 proof fn sizes_rise(sheet: [Char], a: Int, b: Int) {
   require 0 <= a <= b <= sheet.size
   claim 0 <= size_of(sheet[..a]) <= size_of(sheet[..b]) - (b - a)
-
-  prove sheet[..b] == sheet[..a] + sheet[a..b]
 }
 
 // More text changes no wide range whose margin the sheet has gone past.
@@ -93,6 +76,5 @@ pub proof fn is_text_between(bytes: [u8], start: Int, end: Int, alphabet: Alphab
     utf8.cuts_after(bytes, sheet[..at], sheet[at..])
   }
 
-  prove bytes[..end] == bytes[..start] + bytes[start..end]
   utf8.rest_is_valid(bytes[..start], bytes[start..end])
 }
