@@ -20,10 +20,11 @@ cc -O2 -iquote dist/c hosts/c/sheets.c dist/c/libniqqud.a -pthread -o dist/sheet
 dist/sheets print vowels < hosts/c/sample.txt
 dist/sheets find bare שלום < hosts/c/sample.txt
 dist/sheets search whole שלום < hosts/c/sample.txt
+dist/sheets search whole שלום 20 < hosts/c/sample.txt
 dist/sheets check < hosts/c/sample.txt
 ```
 
-`find` looks for the same bytes in one version, and `search` uses the library's search, `anywhere` or for `whole` words. Both print the byte range and the original spelling of each match. The sample spells that word in three ways, and has two mistakes for `check` to report. `sheets` exits with 1 if `find` or `search` finds nothing or `check` finds something, and with 2 on an error.
+`find` looks for the same bytes in one version, and `search` uses the library's search, `anywhere` or for `whole` words. Both print the byte range and the original spelling of each match. Given a margin, here of 20 bytes, `search` prints the match's range, then a wide range that adds up to that much on each side, and the text of the wide range. The sample spells that word in three ways, and has two mistakes for `check` to report. `sheets` exits with 1 if `find` or `search` finds nothing or `check` finds something, and with 2 on an error.
 
 ## Call it from C
 Save this as example.c, and build it with `cc -iquote dist/c -iquote hosts/c example.c dist/c/libniqqud.a -pthread`. It prints `5-9`, which is the second letter with its vowel.
@@ -108,8 +109,54 @@ int main(void) {
 - **Two limits.** A word that's spelled with an extra vav or yod is a different word, so דוד doesn't find דויד. And a quotation mark ends a whole word, even inside an abbreviation, so the whole word רש is found in רש״י.
 - **Resources.** A searcher holds its tables, the words, the sheet's last cluster and about twice the words' length before that. A push also needs room for the matches that it returns, and for a copy of its chunk if the last one ended inside a character. It searched 100 MB of pointed text at about 60 MB a second. At worst, as with `aaa…b` in `aaaa…`, the time is the sheet's length times the words'. `sheets search` keeps the sheet, and searches it again to print the matches once it knows that it isn't damaged.
 
+## Show the text around a match
+Give a searcher a *margin* of 0 to 1000 bytes, and each match comes with a *wide* range too. Build this in the same way. It prints `4-7 2-9 e two t`.
+
+```c
+#include <stdio.h>
+#include <stdlib.h>
+#include <string.h>
+#include "hebrew_tables.h"
+
+static const char sheet[] = "one two three";
+
+static niqqud_Bytes bytes(const char *text) {
+  return (niqqud_Bytes){(const uint8_t *)text, strlen(text)};
+}
+
+static void show(niqqud_WideMatchListOrBadUtf8 found) {
+  if (found.kind != niqqud_WideMatchListOrBadUtf8_ok) exit(1);
+  for (size_t i = 0; i < found.ok.size; i++) {
+    niqqud_Span range = found.ok.data[i].range, wide = found.ok.data[i].wide;
+    printf("%lld-%lld %lld-%lld ", (long long)range.start, (long long)range.end,
+           (long long)wide.start, (long long)wide.end);
+    fwrite(sheet + wide.start, 1, (size_t)(wide.end - wide.start), stdout);
+    putchar('\n');
+  }
+  niqqud_drop_WideMatchList(&found.ok);
+}
+
+int main(void) {
+  niqqud_SearcherOrBadSearch plain = new_hebrew_searcher(bytes("two"), niqqud_Scope_anywhere);
+  if (plain.kind != niqqud_SearcherOrBadSearch_ok) return 1;
+
+  // The wide searcher has its own copy of the words and tables.
+  niqqud_WideSearcherOrBadMargin made = niqqud_WideSearcher_new(&plain.ok, 2);
+  niqqud_drop_Searcher(&plain.ok);
+  if (made.kind != niqqud_WideSearcherOrBadMargin_ok) return 1;
+
+  show(niqqud_WideSearcher_push(&made.ok, bytes(sheet)));
+  show(niqqud_WideSearcher_finish(&made.ok));
+  niqqud_drop_WideSearcher(&made.ok);
+}
+```
+
+- **Whole letters.** A wide range takes only the whole clusters that fit in the margin, so it may take fewer bytes than that, but never shows a letter without its marks. It doesn't limit the match itself, which a long run of gaps or marks can make any length, so check that a match fits your row.
+- **Pushing.** `push`, `finish` and `reset` work as a plain searcher's do, but a match waits until the sheet has gone past its margin. The library gives ranges and keeps no text, so keep the sheet yourself.
+- **Resources.** Beyond what a plain searcher holds, it keeps where the clusters in one margin start, the matches that are waiting, and two offsets for each cluster that a match could still start at. It searched 100 MB of pointed text at about 45 MB a second.
+
 ## What's proved
-These hold for any tables and any text, however it's cut into chunks, once the pieces are joined. versions.stet, mistakes.stet and matches.stet define the results, and proofs/ has the laws about them.
+These hold for any tables and any text, however it's cut into chunks, once the pieces are joined. versions.stet, mistakes.stet, matches.stet and wide_ranges.stet define the results, and proofs/ has the laws about them.
 - **Tables** are accepted exactly when they have none of the faults that NOTES.md lists. Each character then has the role and class that you gave it, and a combined character stands for all of its parts, however deeply they're nested.
 - **A text** is accepted exactly when it's valid UTF-8. A refusal gives the offset of the first bad character, and changes nothing. A push holds back only the last cluster, and a character that's cut off.
 - **The fully marked version** is the decomposed text with its marks sorted by class. No mark is lost, none moves to another letter, and marks of the same class keep their order. If it's normalized again, it's accepted and comes out the same.
@@ -123,14 +170,16 @@ These hold for any tables and any text, however it's cut into chunks, once the p
 - **A search gives exactly the matches** that the rules in NOTES.md describe, in order, and no range twice. A push holds back only those that end in the last cluster. After finishing or abandoning a sheet, a searcher is as good as new.
 - **Taking a mark off the words** never loses a match, and never has the words refused.
 - **Every match** starts and ends between clusters, so it has whole letters with all their marks.
+- **A margin** is accepted exactly when it's from 0 to 1000. It never changes which sheets are accepted, which matches are found, or their order. A push holds back only the matches whose margin its whole characters haven't gone past.
+- **A wide range** contains its match, reaches no more than the margin beyond it on either side, and takes all the whole clusters that fit. It starts and ends between clusters, and its bytes are inside the sheet and are valid UTF-8.
 - **Every call ends, and none panics,** with one exception that's checked as it runs: an offset has to stay under 2^63.
 
 The proofs stop at the Stet functions that C calls. They assume the claims of Stet's standard library, and that memory doesn't run out. They don't say how long a call takes, or that your tables are right for your language.
 
 ## What's only tested
 - Which fault and code point are named when tables, gaps or groups are refused.
-- A search's memory. Sheets of up to 7 MB are searched with a limit of 1 MB.
-- The C interface and `sheets`, including how `find` joins the pieces and searches them, and what `search` prints. They're run on half a million words, on a letter with three million marks and on a chunk of 6 MB.
+- A search's memory. Sheets of up to 7 MB are searched with a limit of 1 MB, both with no margin and with the largest.
+- The C interface and `sheets`, including how `find` joins the pieces and searches them, and how `search` reads its margin and what it prints. They're run on half a million words, on a letter with three million marks and on a chunk of 6 MB.
 - The sample tables. Every character's role and parts, and the order of every pair of marks, are compared with Python's Unicode data. That includes which invisible characters are joiners, and which letters a Yiddish ligature stands for. Every character is also tried as a gap, and against each sample group.
 
 The library is also compared with a plain model that shares no code with it or its claims, on generated tables and text.
