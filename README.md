@@ -156,30 +156,30 @@ int main(void) {
 - **Resources.** Beyond what a plain searcher holds, it keeps where the clusters in one margin start, the matches that are waiting, and two offsets for each cluster that a match could still start at. It searched 100 MB of pointed text at about 45 MB a second.
 
 ## What's proved
-These hold for any tables and any text, however it's cut into chunks, once the pieces are joined. versions.stet, mistakes.stet, matches.stet and wide_ranges.stet define the results, and proofs/ has the laws about them.
+These hold for any tables and any text, however it's cut into chunks, once the pieces are joined. In all of them, a letter, mark or joiner is one that your tables list. Any other character counts as punctuation, so an unlisted letter ends a whole word, and a range can part an unlisted mark from its letter.
 - **Tables** are accepted exactly when they have none of the faults that NOTES.md lists. Each character then has the role and class that you gave it, and a combined character stands for all of its parts, however deeply they're nested.
-- **A text** is accepted exactly when it's valid UTF-8. A refusal gives the offset of the first bad character, and changes nothing. A push holds back only the last cluster, and a character that's cut off.
-- **The fully marked version** is the decomposed text with its marks sorted by class. No mark is lost, none moves to another letter, and marks of the same class keep their order. If it's normalized again, it's accepted and comes out the same.
+- **A text** is accepted exactly when it's valid UTF-8. A refusal gives the offset of the first bad character, and changes nothing. A push holds back only the last cluster and any character that's cut off.
+- **The fully marked version** is the decomposed text with each letter's marks sorted by class, though never past a joiner or a mark of class 0. No mark is lost, none moves to another letter, and marks of the same class keep their order. If it's normalized again, it's accepted and comes out the same.
 - **The vowels-only version** is the decomposed text without accents and joiners, sorted in the same way. **The bare version** is the decomposed text without any marks. All three have the same letters, spaces and punctuation.
 - **Spelling.** No version changes if a combined character is replaced by its parts, or if two neighboring marks are swapped whose classes differ and aren't 0. A combined character and its parts also have the same marks reported.
-- **Joiners.** Adding one anywhere between the characters of a text doesn't change the vowels-only or the bare version. The same marks are still reported as doubled or stranded, in the same order. Which characters are joiners is up to the tables.
+- **Joiners.** Adding one anywhere between the characters of a text doesn't change the vowels-only or the bare version. The same marks are still reported as doubled or stranded, in the same order.
 - **Boundaries** lie at the start of each cluster and at the end of the text, and nowhere else. Their offsets are right in the original and in all three versions.
 - **Mapping.** Given all of a text's boundaries, any range that has bytes and lies inside a version is mapped to just the clusters that it touches. So it has whole letters with all their marks, and the bytes there are what those clusters become in that version. Any other range is refused, with the right reason.
 - **Findings.** Each doubled or stranded mark is reported once, in order, with its offset and its whole cluster. Nothing else is reported.
-- **A search is refused** exactly when its tables, gaps or groups have a fault that NOTES.md lists, or its words are bad UTF-8 or have nothing to match. The refusal says which of those it was. Otherwise just the characters that you listed are gaps, and just those of one group count as the same. A sheet is accepted or refused as any text is.
-- **A search gives exactly the matches** that the rules in NOTES.md describe, in order, and no range twice. A push holds back only those that end in the last cluster. After finishing or abandoning a sheet, a searcher is as good as new.
+- **A search is refused** in exactly three cases, and the refusal says which: its tables, gaps or groups have a fault that NOTES.md lists, its words are bad UTF-8, or its words have nothing to match. A sheet is accepted or refused as any text is.
+- **A search gives exactly the matches** that the rules in NOTES.md describe for your gaps and groups, in order, and no range twice. A push holds back only the matches that end in the last cluster. After finishing or abandoning a sheet, a searcher is as good as new.
 - **Taking a mark off the words** never loses a match, and never has the words refused.
 - **Every match** starts and ends between clusters, so it has whole letters with all their marks.
-- **A margin** is accepted exactly when it's from 0 to 1000. It never changes which sheets are accepted, which matches are found, or their order. A push holds back only the matches whose margin its whole characters haven't gone past.
+- **A margin** is accepted exactly when it's from 0 to 1000. It never changes which sheets are accepted, which matches are found, or their order. A match comes out as soon as you've pushed a whole character that ends beyond its margin.
 - **A wide range** contains its match, reaches no more than the margin beyond it on either side, and takes all the whole clusters that fit. It starts and ends between clusters, and its bytes are inside the sheet and are valid UTF-8.
-- **Every call ends, and none panics,** with one exception that's checked as it runs: an offset has to stay under 2^63.
+- **Every call ends, and none panics,** with one exception that's checked as it runs: an offset has to stay under 2^63. From C, a role, version or scope that isn't one of the header's constants aborts the process, unless the call is inside `niqqud_TRY`.
 
-The proofs stop at the Stet functions that C calls. They assume the claims of Stet's standard library, and that memory doesn't run out. They don't say how long a call takes, or that your tables are right for your language.
+versions.stet, mistakes.stet, matches.stet and wide_ranges.stet define the results, and proofs/ has the laws about them. The proofs stop at the Stet functions that C calls. They assume the claims of Stet's standard library, and that memory doesn't run out. They don't say how long a call takes, or that your tables are right for your language.
 
 ## What's only tested
 - Which fault and code point are named when tables, gaps or groups are refused.
 - A search's memory. Sheets of up to 7 MB are searched with a limit of 1 MB, both with no margin and with the largest.
 - The C interface and `sheets`, including how `find` joins the pieces and searches them, and how `search` reads its margin and what it prints. They're run on half a million words, on a letter with three million marks and on a chunk of 6 MB.
-- The sample tables. Every character's role and parts, and the order of every pair of marks, are compared with Python's Unicode data. That includes which invisible characters are joiners, and which letters a Yiddish ligature stands for. Every character is also tried as a gap, and against each sample group.
+- The sample tables. Every character's role and parts, and the order of every pair of marks, are compared with Python's Unicode data. That includes which invisible characters are joiners, and which letters a Yiddish ligature stands for. Every character is also tried as a gap, and against each sample group. The test expects only the Latin letters up to U+024F and from U+1E00 to U+1EFF, so it doesn't notice that others, such as ə, are missing.
 
 The library is also compared with a plain model that shares no code with it or its claims, on generated tables and text.
