@@ -1,8 +1,5 @@
 # Notes
 
-## Open questions
-- Should a wide range ever cut a letter? Its ticket counts the margin in bytes and says that it "takes as much as it can", but SPEC.md says that a mapped range always includes whole letters with all their marks. I kept that rule, so a wide range stops short of a cluster that doesn't fit. Bet with patah, a space and `x`, searched for `x` with a margin of 3, gives 4-6 and not 2-6, which would begin with the patah. None of the ticket's cases has a margin that ends inside a cluster.
-
 ## Rules that always hold
 1. The fully marked version never loses a mark, and no mark moves to another letter.
 2. Words that differ only in the order of marks of different classes, or in using combined characters, come out the same.
@@ -34,7 +31,7 @@
 - The sample tables' joiners are the invisible U+00AD, U+034F, U+061C, U+200C to U+200F, U+202A to U+202E, U+2060 to U+2064, U+2066 to U+206F and U+FEFF, the variation selectors U+FE00 to U+FE0F, and the emoji keycap. The zero-width space, U+200B, parts words, and every version keeps it.
 - A joiner is highlighted with the character before it, so a match has the direction control that follows it, but not the one that precedes it.
 - With the sample tables, all three versions spell U+05F0 as two vavs, U+05F1 as vav and yod, and U+05F2 as two yods, also inside U+FB1F.
-- A ligature is one cluster, and its marks follow its last letter. A match of one of its letters highlights all of it, so a search for one vav prints U+05F0 twice.
+- A ligature is one cluster, and its marks follow its last letter. A match of one of its letters highlights all of it, so `sheets find` prints U+05F0 twice for one vav.
 - A combined character takes its roles from its parts, and a role that's listed for it isn't used.
 - Tables are refused for a backward range, overlapping ranges, a code that isn't a character, a character that's decomposed twice or into nothing, or a cycle. For a cycle, the refusal names a character that's in it.
 - A span with no bytes, or one that reaches past the boundaries, is refused. A cluster that a version leaves out maps to an empty span there.
