@@ -205,6 +205,21 @@ class Search(unittest.TestCase):
         self.assert_finds(sheet, "אל", "11-15 24-27", "whole")
         self.assert_finds(sheet, ALEF, "", "whole")
 
+    def test_a_whole_search_finds_the_right_verse(self):
+        sheet = "Genesis 1:10, Genesis 1:1."
+        self.assert_finds(sheet, "Genesis 1:1", "14-25", "whole")
+        self.assert_finds(sheet, "Genesis 1:1", "0-11 14-25")
+        self.assert_finds("Psalm 119", "Psalm 11", "", "whole")
+        self.assert_finds("Psalm 119", "19", "", "whole")
+
+    def test_a_joiner_does_not_end_a_number(self):
+        for words, ranges in [("1", ""), ("0", ""), ("10", "0-5")]:
+            self.assert_finds("1\u200f0", words, ranges, "whole")
+
+    def test_a_digit_is_not_a_letter(self):
+        self.assert_finds("1בראשית", "בראשית", "1-13", "whole")
+        self.assertEqual(sheets("1" + PATAH, "check"), (1, "0-3 stranded U+05B7 at 1\n"))
+
     def test_groups_count_as_the_same(self):
         sheet = "רש\u05f4י \u1e24ag"
         self.assert_finds(sheet, 'רש"י', "0-8")
