@@ -1,6 +1,6 @@
 // Says what a search of a whole sheet should find, with no thought of chunks. Only claims use this.
 
-part proofs/units, proofs/matches, proofs/pointing
+part proofs/units, proofs/matches, proofs/pointing, proofs/numbers
 
 import ./alphabet { Alphabet }
 import ./offsets { Span }

@@ -13,7 +13,9 @@ import ./search { Scope }
 import ./tables { CodeRange, Decomposition, Role }
 
 // With few characters and classes, marks often tie and repeat. The last is in no range.
-const alphabet: [Char; 9] = ['a', 'b', 'c', 'd', 'א', '\u{5B7}', '\u{5BC}', '\u{800}', '😀']
+const alphabet: [Char; 11] = [
+  '0', '9', 'a', 'b', 'c', 'd', 'א', '\u{5B7}', '\u{5BC}', '\u{800}', '😀',
+]
 
 const roles: [Role; 10] = [
   :other,
@@ -264,6 +266,10 @@ fn Model.has_letter_at(self, items: [Item], at: Int) -> Bool {
   0 <= at < items.size and @role(items[at].c) is :letter
 }
 
+fn is_between_digits(items: [Item], at: Int) -> Bool {
+  0 < at < items.size and items[at - 1..at + 1].all(item => item.c is '0'..='9')
+}
+
 fn Lists.past_gaps(self, items: [Item], from: Int) -> Int {
   var at = from
   while at < items.size and @gaps.has(items[at].c) { at += 1 }
@@ -297,6 +303,10 @@ fn Model.matches(self, lists: Lists, words: [Char], sheet: [Char], scope: Scope)
   for first in 0..items.size {
     end = lists.end_of_match(wanted, items, first) else continue
     if scope is :whole and (@has_letter_at(items, first - 1) or @has_letter_at(items, end)) {
+      continue
+    }
+
+    if scope is :whole and (is_between_digits(items, first) or is_between_digits(items, end)) {
       continue
     }
 
@@ -335,6 +345,29 @@ test "a search agrees with the model, however the sheet is cut" (seed: u32, scop
       expect search_all(edit searcher, text_of(chars), 1 + rng.below(12))
         == model.matches(lists, words, chars, scope)
     }
+  }
+}
+
+// The tables may make a digit a letter or a gap, group it, or have it as part of another character.
+test "a whole search of numbers agrees with the model, whatever the tables say of digits" (
+  seed: u32,
+) {
+  var rng = random.new(seed)
+  for _ in 0..10 {
+    var model = random_model(edit rng)
+    for digit in ['0', '9'] {
+      model.roles[digit] = if rng.below(5) == 0 { :letter } else { :other }
+    }
+
+    lists = model.random_lists(edit rng)
+    choices = random_chars(edit rng, 1 + rng.below(4), alphabet) + ['0', '9']
+    sheet = random_chars(edit rng, 1 + rng.below(20), choices)
+    words = random_words(edit rng, sheet)
+    if model.items(words).all(item => lists.gaps.has(item.c)) { continue }
+
+    var searcher = model.searcher(lists, words, :whole)
+    expect search_all(edit searcher, text_of(sheet), 1 + rng.below(12))
+      == model.matches(lists, words, sheet, :whole)
   }
 }
 
