@@ -16,6 +16,7 @@
 13. A search's memory depends on the words, the longest cluster and the margin, and not on the sheet's length.
 14. A margin never changes which matches are found, or their order.
 15. A wide range contains its match, and reaches no more than the margin beyond it on either side.
+16. A whole match never begins or ends between two digits, wherever the chunks are cut.
 
 ## Other rules
 - The C program's tables decide what a vowel is. The sample tables keep dagesh, rafe and the shin and sin dots in the vowels-only version, and drop meteg with the chanting marks.
@@ -44,6 +45,8 @@
 - Any run of gaps in the words matches any whole run of gaps in the sheet. A gap matches nothing else, and is never skipped. Gaps at either end of the words are dropped.
 - The characters of a group count as the same. Gaps and groups affect only the search, and not the versions, the findings or `sheets find`.
 - For whole words, the sheet mustn't have a letter just before or after the match, marks and joiners aside. Half of a ligature is such a letter. That holds even if the words begin or end with punctuation.
+- Nor may a whole match begin or end between two digits, marks and joiners aside. A digit beside a word doesn't hide it, unless the tables make that digit a letter.
+- The digits are 0 to 9 in the decomposed sheet, with any tables. One that's a gap or in a group is still a digit, and the rest of its group aren't. One that's listed as a mark or a joiner is just that.
 - A match runs from the start of its first cluster to the end of its last. Matches may overlap. They come in order of start and then of end, and no range comes twice.
 - Words with nothing left to match are refused.
 - The gaps and groups are refused, naming the code, if one isn't a character, appears twice, is a combined character or a joiner, or is a letter or mark among the gaps. A code that's both a gap and in a group appears twice. Either list may be empty, and so may a group.

@@ -10,10 +10,20 @@ import ./utf8 { size_of }
 import ./versions { ended, is_base, is_edge }
 
 // A token in a claim, whose marks have no limit.
-pub spec data Unit { base: Base, marks: List<Char> = [] }
+pub spec data Unit {
+  base: Base,
+  marks: List<Char> = [],
+  starts_with_digit: Bool,
+  ends_with_digit: Bool,
+}
 
 pub spec fn as_units(tokens: [Token]) -> [Unit] {
-  tokens.map(token => Unit { base: token.base, marks: token.marks })
+  tokens.map(token => Unit {
+    base: token.base,
+    marks: token.marks,
+    starts_with_digit: token.starts_with_digit,
+    ends_with_digit: token.ends_with_digit,
+  })
 }
 
 // A text's letters with their marks, its runs of gaps and its other characters.
@@ -33,10 +43,13 @@ pub spec fn followed_by(units: [Unit], c: Char, alphabet: Alphabet) -> [Unit] {
   role = alphabet.tables.role(c)
   leader = alphabet.leader(c)
   last = units.size - 1
-  if role is :letter { return units + [Unit { base: :letter(leader) }] }
-  if role is :other and not alphabet.is_gap(c) { return units + [Unit { base: :other(leader) }] }
+  is_digit = c is '0'..='9'
+  next = Unit { base: :gap, starts_with_digit: is_digit, ends_with_digit: is_digit }
+  if role is :letter { return units + [Unit { ..next, base: :letter(leader) }] }
   if role is :other {
-    return if has_gap_at(units, last) { units } else { units + [Unit { base: :gap }] }
+    if not alphabet.is_gap(c) { return units + [Unit { ..next, base: :other(leader) }] }
+    if not has_gap_at(units, last) { return units + [next] }
+    return units[..last] + [Unit { ..units[last], ends_with_digit: is_digit }]
   }
 
   // Joiners, stranded marks and repeated marks are ignored.
@@ -44,7 +57,7 @@ pub spec fn followed_by(units: [Unit], c: Char, alphabet: Alphabet) -> [Unit] {
     return units
   }
 
-  units[..last] + [Unit { base: units[last].base, marks: units[last].marks + [leader] }]
+  units[..last] + [Unit { ..units[last], marks: units[last].marks + [leader] }]
 }
 
 pub spec fn has_letter_at(units: [Unit], at: Int) -> Bool {
@@ -53,6 +66,11 @@ pub spec fn has_letter_at(units: [Unit], at: Int) -> Bool {
 
 pub spec fn has_gap_at(units: [Unit], at: Int) -> Bool {
   0 <= at < units.size and units[at].base is :gap
+}
+
+// This unit begins between two digits, marks and joiners aside.
+pub spec fn splits_a_number(units: [Unit], at: Int) -> Bool {
+  0 < at < units.size and units[at - 1].ends_with_digit and units[at].starts_with_digit
 }
 
 // What there is to match in some words. The gaps at either end are dropped.
@@ -76,7 +94,10 @@ pub spec fn fits_at(units: [Unit], first: Int, query: Query) -> Bool {
     and end <= units.size
     and (every at in 0..wanted.size { units[first + at].covers(wanted[at]) })
     and (query.scope is :anywhere
-      or not has_letter_at(units, first - 1) and not has_letter_at(units, end))
+      or not has_letter_at(units, first - 1)
+        and not has_letter_at(units, end)
+        and not splits_a_number(units, first)
+        and not splits_a_number(units, end))
 }
 
 // A span in a claim, whose offsets have no limit.

@@ -9,11 +9,12 @@ import ./matches {
 }
 import ./offsets { Span, advanced }
 import ./tables { is_mark }
-import ./tokens { Token, add_parts, is_letter_at }
+import ./tokens { Token, add_parts, is_inside_number, is_letter_at }
 import ./utf8 { size_of }
 import ./versions { ended }
 
-// A `whole` match has no letter just before or after it.
+// A `whole` match has no letter just before or after it, and doesn't begin or end between two
+// digits.
 pub type Scope = anywhere | whole
 
 // What to look for.
@@ -191,8 +192,14 @@ fn Query.matches_at(self, tokens: [Token], first: Size) -> Bool {
     if not tokens[first + at].satisfies(wanted) { return false }
   }
 
+  end = first + @words.size
   match @scope {
     :anywhere => true
-    :whole => not is_letter_at(tokens, first - 1) and not is_letter_at(tokens, first + @words.size)
+    :whole => {
+      not is_letter_at(tokens, first - 1)
+        and not is_letter_at(tokens, end)
+        and not is_inside_number(tokens, first)
+        and not is_inside_number(tokens, end)
+    }
   }
 }

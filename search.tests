@@ -1,3 +1,4 @@
+import ./alphabet { Group }
 import ./niqqud { BadUtf8, Searcher }
 import ./samples {
   alef, alef_lamed, bet, bet_with_dagesh, dagesh, decompositions, etnahta, grapheme_joiner,
@@ -35,6 +36,18 @@ test "a whole match has no letter beside it, not even half of a ligature" {
     and finds("{lamed}", "{alef_lamed}", :whole) == ""
   expect finds("{alef}{lamed}", "{alef_lamed}", :whole) == "0-3"
   expect finds("x", "{alef}x x", :whole) == "4-5"
+}
+
+test "a whole match doesn't split a number, even at a mark or a joiner" {
+  between = each("", "{patah}", "{grapheme_joiner}")
+  expect finds(each("1", "0"), "1{between}0", :whole) == ""
+  expect finds("1", "/1: 1{between}", :whole) == "1-2 4-{5 + between.size}"
+  expect finds("{alef}", "1{alef}2", :whole) == "1-3"
+}
+
+test "a digit is still one in a group or among the gaps, and the others there aren't" {
+  var searcher = Searcher.new(ranges, [], [' ', '0'], [Group { codes: ['o', '2'] }], "1", :whole)
+  expect shown(search_all(edit searcher, "10 01 12 21 0 1 0 o1o")) == "14-15 19-20"
 }
 
 test "matches may overlap, and cover whole clusters" {

@@ -10,6 +10,9 @@ pub type Base = gap | letter(Char) | other(Char)
 pub data Token {
   base: Base,
   marks: List<Char> = [],  // Their leaders, each once.
+  // The base doesn't tell these, since the caller may put a digit in a group or among the gaps.
+  starts_with_digit: Bool = false,
+  ends_with_digit: Bool = false,
 }
 
 // Returns the tokens of the words, without the gaps at either end.
@@ -46,11 +49,15 @@ fn add_part(edit tokens: List<Token>, c: Char, alphabet: Alphabet) {
   claim as_units(tokens) == followed_by(as_units(old tokens), c, alphabet)
 
   match alphabet.tables.role(c) {
-    :letter => tokens.push(Token { base: :letter(alphabet.leader(c)) })
+    :letter => tokens.push(token_of(c, :letter(alphabet.leader(c))))
     :other if alphabet.is_gap(c) => {
-      if tokens.last()?.base != :gap { tokens.push(Token { base: :gap }) }
+      if tokens.last()?.base == :gap {
+        tokens[tokens.size - 1].ends_with_digit = c.is_digit()
+      } else {
+        tokens.push(token_of(c, :gap))
+      }
     }
-    :other => tokens.push(Token { base: :other(alphabet.leader(c)) })
+    :other => tokens.push(token_of(c, :other(alphabet.leader(c))))
     :vowel(_) | :accent(_) => {
       if is_letter_at(tokens, tokens.size - 1) {
         tokens[tokens.size - 1].marks.push_unique(alphabet.leader(c))
@@ -58,6 +65,15 @@ fn add_part(edit tokens: List<Token>, c: Char, alphabet: Alphabet) {
     }
     :joiner => {}
   }
+}
+
+fn token_of(c: Char, base: Base) -> Token {
+  Token { base, starts_with_digit: c.is_digit(), ends_with_digit: c.is_digit() }
+}
+
+// Whether the token at this index begins between two digits.
+pub fn is_inside_number(tokens: [Token], at: Int) -> Bool {
+  0 < at < tokens.size and tokens[at - 1].ends_with_digit and tokens[at].starts_with_digit
 }
 
 // It's false if the index is past either end.

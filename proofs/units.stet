@@ -40,12 +40,15 @@ pub proof fn extends_the_end(start: [Unit], end: [Unit], parts: [Char], alphabet
   }
 }
 
-// More text can only add units, or give marks to the last one.
+// More text can only add units, give marks to the last one, or go on with its run of gaps.
 proof fn earlier_units_stay(units: [Unit], parts: [Char], alphabet: Alphabet) {
   spec longer = extended(units, parts, alphabet)
   claim every at in 0..units.size {
     longer[at].base == units[at].base
-      and (longer[at] == units[at] or at == units.size - 1 and has_letter_at(units, at))
+      and longer[at].starts_with_digit == units[at].starts_with_digit
+      and (longer[at].ends_with_digit == units[at].ends_with_digit or has_gap_at(units, at))
+      and (longer[at].marks == units[at].marks or has_letter_at(units, at))
+      and (longer[at] == units[at] or at == units.size - 1)
   }
 
   decreases parts.size
@@ -58,11 +61,15 @@ proof fn a_base_ends_the_units(units: [Unit], parts: [Char], alphabet: Alphabet)
   require not parts.is_empty(), is_base(parts[0], alphabet.tables)
 
   spec longer = extended(units, parts, alphabet)
-  claim every at in 0..units.size { longer[at] == units[at] }
+  claim every at in 0..units.size {
+    longer[at] == units[at]
+      or at == units.size - 1 and has_gap_at(units, at) and has_gap_at(longer, at)
+  }
+
   claim longer.size > units.size or has_gap_at(units, units.size - 1)
 }
 
-// The last cluster adds units, and changes none.
+// The last cluster adds units, unless it goes on with a run of gaps.
 pub proof fn last_cluster_adds(sheet: [Char], alphabet: Alphabet) {
   spec units = units_in(sheet, alphabet)
   spec count = settled_in(sheet, alphabet)
