@@ -191,6 +191,12 @@ class Search(unittest.TestCase):
             sheets(f"שמע {PASEQ}\r\nישראל", "search", "anywhere", "שמע ישראל"),
             (0, f"0-21 שמע {PASEQ}  ישראל\n"))
 
+    def test_a_phrase_is_found_across_a_page_break(self):
+        for gap, line in [("\f", "0-17 שמע ישראל"), ("\u2028", "0-19 שמע ישראל"), ("\u2026", "0-19 שמע\u2026ישראל")]:
+            sheet = f"שמע{gap}ישראל"
+            self.assertEqual(sheets(sheet, "search", "whole", "שמע ישראל"), (0, line + "\n"))
+            self.assertEqual(sheets(sheet, "print", "bare"), (0, sheet))
+
     def test_a_letter_needs_the_marks_of_the_words(self):
         sheet = f"{BET}{PATAH}{DAGESH}{ETNAHTA} {BET}{PATAH} \ufb31"
         self.assert_finds(sheet, BET, "0-8 9-13 14-17")
