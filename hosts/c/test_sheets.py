@@ -31,6 +31,16 @@ def characters(*ranges):
     return [chr(code) for first, last in ranges for code in range(first, last + 1)]
 
 
+# Unicode's mandatory line breaks.
+LINE_BREAKS = {*"\n\v\f\r\x85", *(c for c in characters((0, 0xFFFF)) if unicodedata.category(c) in ("Zl", "Zp"))}
+AS_SPACES = dict.fromkeys(map(ord, LINE_BREAKS), " ")
+
+
+def shown(data, start, end):
+    """How `search` prints these bytes of a sheet."""
+    return data[start:end].decode().translate(AS_SPACES)
+
+
 def is_mark(c):
     return unicodedata.category(c).startswith("M")
 
@@ -175,8 +185,7 @@ class Commands(unittest.TestCase):
 class Search(unittest.TestCase):
     def assert_finds(self, sheet, words, ranges, scope="anywhere"):
         """The ranges are written as they're printed, with spaces between them."""
-        one_line = re.sub("[\r\n]", " ", sheet).encode()
-        lines = (f"{each} {one_line[slice(*map(int, each.split('-')))].decode()}\n" for each in ranges.split())
+        lines = (f"{each} {shown(sheet.encode(), *map(int, each.split('-')))}\n" for each in ranges.split())
         self.assertEqual(sheets(sheet, "search", scope, words), (0 if ranges else 1, "".join(lines)))
 
     def test_a_typed_phrase_finds_the_pointed_one(self):
@@ -388,9 +397,10 @@ class SampleTables(unittest.TestCase):
 
 
 class SampleSearch(unittest.TestCase):
-    """Searches with the sample gaps and groups, as NOTES.md lists them."""
+    """Searches with the sample gaps and groups, as NOTES.md lists them. The spaces come from Unicode."""
 
-    GAPS = {*" \t\r\n\u00a0\u202f-,.:;?!", MAQAF, PASEQ, "\u05c3", *characters((0x2002, 0x200B), (0x2010, 0x2014))}
+    SPACES = {c for c in SampleTables.ALL if unicodedata.category(c) == "Zs"}
+    GAPS = SPACES | LINE_BREAKS | {*"\t\u200b-,.:;?!\u2026\u05c3", MAQAF, PASEQ, *characters((0x2010, 0x2015))}
     GROUPS = ['\u05f4"\u201c\u201d', "\u05f3'\u2018\u2019", QAMATS + QAMATS_QATAN, HOLAM + "\u05ba",
               *(c + c.lower() for c in string.ascii_uppercase)]
 
@@ -411,6 +421,20 @@ class SampleSearch(unittest.TestCase):
         for group in self.GROUPS:
             combined = {c for c, parts in SampleTables.PARTS.items() if parts[0] in group}
             self.assertEqual(found_by(group[-1]), set(group) | combined)
+
+    def test_each_line_break_and_no_other_character_is_printed_as_a_space(self):
+        pieces = [f"{BET}(){c}(" for c in SampleTables.ALL]
+        code, printed = sheets("".join(piece + "    " for piece in pieces), "search", "anywhere", f"{BET}()", "5")
+        rows = printed.split("\n")[:-1]
+        self.assertEqual((code, len(rows)), (0, len(pieces)))
+        for row, piece in zip(rows, pieces):
+            self.assertIn(piece.translate(AS_SPACES), row)
+
+        for gap in self.GAPS:
+            sheet = f"a{gap}{gap}b"
+            span, text = f"0-{len(sheet.encode())}", sheet.translate(AS_SPACES)
+            self.assertEqual(sheets(sheet, "search", "whole", "a b"), (0, f"{span} {text}\n"))
+            self.assertEqual(sheets(sheet, "search", "whole", "a b", "0"), (0, f"{span} {span} {text}\n"))
 
     def items(self, text):
         """Returns each letter or other character as [itself, its marks, its cluster's range]."""
@@ -455,17 +479,17 @@ class SampleSearch(unittest.TestCase):
 
     def test_random_text_with_a_margin(self):
         rng = random.Random(6)
-        chars = [*f"{ALEF}{VAV}h\u1e24\u05f0\ufb4b😀 \r\n{MAQAF}\u200f", PATAH, HOLAM, ETNAHTA]
+        chars = [*f"{ALEF}{VAV}h\u1e24\u05f0\ufb4b😀 \r\n\f\x85\u2029{MAQAF}\u200f", PATAH, HOLAM, ETNAHTA]
         sheet = PATAH + "".join(rng.choices(chars, k=30_000))
         edges = sorted({0, *(offset for item in self.items(sheet) for offset in item[2])})
-        one_line = re.sub("[\r\n]", " ", sheet).encode()
+        data = sheet.encode()
         for margin, scope, words in itertools.product(
                 [*range(9), 50, 999, 1000], ["anywhere", "whole"], [VAV + VAV, f"h {ALEF}"]):
             lines = []
             for start, end in self.ranges(sheet, scope, words):
                 low = edges[bisect.bisect_left(edges, start - margin)]
                 high = edges[bisect.bisect_right(edges, end + margin) - 1]
-                lines.append(f"{start}-{end} {low}-{high} {one_line[low:high].decode()}\n")
+                lines.append(f"{start}-{end} {low}-{high} {shown(data, low, high)}\n")
             printed = sheets(sheet, "search", scope, words, str(margin))
             self.assertTrue(printed == (0, "".join(lines)), f"{scope} {words!a} {margin}")
 
