@@ -51,9 +51,9 @@
 - Words with nothing left to match are refused.
 - The gaps and groups are refused, naming the code, if one isn't a character, appears twice, is a combined character or a joiner, or is a letter or mark among the gaps. A code that's both a gap and in a group appears twice. Either list may be empty, and so may a group.
 - A group can't mix letters, vowels, accents and other characters, though its marks may differ in class. The refusal names the first code that's unlike the group's first.
-- The sample gaps are space, tab, CR, LF, U+00A0, U+2002 to U+200B, U+202F, U+2010 to U+2014, maqaf, paseq, sof pasuq, and `- , . : ; ? !`.
+- The sample gaps are the line breaks, space, tab, U+00A0, U+1680, U+2000 to U+200B, U+202F, U+205F, U+3000, U+2010 to U+2015, the ellipsis U+2026, maqaf, paseq, sof pasuq, and `- , . : ; ? !`. The line breaks are LF, U+000B, U+000C, CR, U+0085, U+2028 and U+2029.
 - The sample groups are gershayim with `"`, U+201C and U+201D; geresh with `'`, U+2018 and U+2019; qamats with qamats qatan; holam with U+05BA; and each of A to Z with its small letter.
-- `sheets search` prints each CR and LF of a match as a space. For refused words it says `nothing to search for`. Like `find`, it prints no match of a damaged sheet.
+- `sheets search` prints each line break of a match as one space. For refused words it says `nothing to search for`. Like `find`, it prints no match of a damaged sheet.
 
 ### Margins
 - A margin is from 0 to 1000 bytes. Any other is refused.
@@ -61,5 +61,5 @@
 - It runs over line breaks and other matches, but not past either end of the sheet. What one side can't use isn't given to the other.
 - Matches aren't merged, even if their wide ranges overlap or are the same.
 - A match waits until whole characters have been pushed that reach more than the margin past it, or the sheet is finished.
-- With a MARGIN, `sheets search` prints the range, the wide range and the text of the wide range, with each CR and LF as a space.
+- With a MARGIN, `sheets search` prints the range, the wide range and the text of the wide range, with each line break as one space.
 - It says `bad margin` if MARGIN is empty, isn't all digits or is over 1000, before it looks at the words. Leading zeros are allowed. A bad scope still gets the usage, whatever the margin.

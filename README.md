@@ -103,7 +103,7 @@ int main(void) {
 }
 ```
 
-- **What matches.** The sheet's letters need the marks that the words give them, and may have more. Any run of *gaps*, such as spaces, line breaks and maqaf, matches any other. The characters of a *group*, such as gershayim and `"`, count as the same. A `whole` match has no letter beside it and never splits a number, so `Psalm 11` doesn't find Psalm 119. NOTES.md has all the rules.
+- **What matches.** The sheet's letters need the marks that the words give them, and may have more. Any run of *gaps*, such as spaces, line and page breaks and maqaf, matches any other. The characters of a *group*, such as gershayim and `"`, count as the same. A `whole` match has no letter beside it and never splits a number, so `Psalm 11` doesn't find Psalm 119. NOTES.md has all the rules.
 - **Tables.** `Searcher_new` takes a normalizer's tables, and then your gaps and groups, the words and the scope. hosts/c/hebrew_tables.h has samples. A refusal is `bad_table` with the code at fault, `bad_words` with the offset of bad UTF-8, or `nothing_to_search_for`.
 - **Pushing.** A chunk may end anywhere, and bad UTF-8 is refused as a normalizer refuses it. Ranges count from the start of the sheet. After `Searcher_finish`, or `Searcher_reset` to abandon a sheet, the next one counts from 0 again.
 - **Two limits.** A word that's spelled with an extra vav or yod is a different word, so דוד doesn't find דויד. And a quotation mark ends a whole word, even inside an abbreviation, so the whole word רש is found in רש״י.

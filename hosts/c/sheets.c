@@ -219,11 +219,21 @@ static bool read_sheet(niqqud_Searcher *searcher, Buffer *sheet) {
   return has_match;
 }
 
+// Returns the size of the line break that this text starts with, or 0 if there's none.
+static size_t line_break_size(const char *text, size_t size) {
+  if (*text == '\n' || *text == '\v' || *text == '\f' || *text == '\r') return 1;
+  if (size >= 2 && memcmp(text, "\xC2\x85", 2) == 0) return 2;  // U+0085
+  if (size >= 3 && (memcmp(text, "\u2028", 3) == 0 || memcmp(text, "\u2029", 3) == 0)) return 3;
+  return 0;
+}
+
 static void print_on_one_line(niqqud_Span match, const Buffer *sheet) {
   printf("%" PRId64 "-%" PRId64 " ", match.start, match.end);
-  for (int64_t at = match.start; at < match.end; at++) {
-    char byte = sheet->data[at];
-    putchar(byte == '\r' || byte == '\n' ? ' ' : byte);
+  const char *at = sheet->data + match.start, *end = sheet->data + match.end;
+  while (at < end) {
+    size_t size = line_break_size(at, (size_t)(end - at));
+    putchar(size > 0 ? ' ' : *at);
+    at += size > 0 ? size : 1;
   }
   putchar('\n');
 }
