@@ -44,6 +44,8 @@ static void test_a_normalizer_survives_bad_utf8(void) {
 
   niqqud_OutputOrBadUtf8 refused = push(&made.ok, "b");
   assert(refused.kind == niqqud_OutputOrBadUtf8_failed && refused.failed.offset == 1);
+  refused = push(&made.ok, "\xD7\x90\xE2\x82");
+  assert(refused.kind == niqqud_OutputOrBadUtf8_failed && refused.failed.offset == 1);
 
   niqqud_Normalizer_reset(&made.ok);
   expect_marked(push(&made.ok, "b"), "");

@@ -1,4 +1,4 @@
-"""Runs the built C caller, whose path is in SHEETS."""
+"""Runs the built C callers, whose paths are in SHEETS and GOING_ON."""
 import bisect
 import itertools
 import os
@@ -578,6 +578,28 @@ class LargeSheets(unittest.TestCase):
         end = len(before + words)
         expected = f"{len(before)}-{end} {len(before) - 1000}-{end + 2} {before[-1000:]}{words} x\n"
         self.assertTrue(sheets(before + words + " x", "search", "whole", words, "1000") == (0, expected))
+
+
+class GoingOn(unittest.TestCase):
+    """Goes on after bad UTF-8, from C."""
+
+    def assert_gives(self, sheet, job, words, chunk_sizes, expected):
+        command = [os.environ["GOING_ON"], job, words, *map(str, chunk_sizes)]
+        done = subprocess.run(command, input=sheet, capture_output=True, timeout=10, check=True)
+        self.assertTrue(done.stdout == expected.encode(), f"{job} of {sheet[:20]} in chunks of {chunk_sizes[:9]}")
+
+    def test_a_large_sheet_in_the_old_encoding_takes_seconds_at_most(self):
+        count = 1_600_000
+        sheet = b"\xf9\xec\xe5\xed " * count + "שלום".encode()
+        for size in [len(sheet), 16384]:
+            self.assert_gives(sheet, "bare", "שלום", [size], "???? " * count + "שלום")
+            self.assert_gives(sheet, "search", "שלום", [size], "8000000-8000008\n")
+
+    def test_damage_at_the_edges_of_chunks(self):
+        sheet, sizes = bytes.fromhex("61d7 d790e282 20d7"), [2, 4, 2]
+        for version in ["marked", "vowels", "bare"]:
+            self.assert_gives(sheet, version, ALEF, sizes, f"a?{ALEF}?? ?")
+        self.assert_gives(sheet, "search", ALEF, sizes, "2-4\n")
 
 
 if __name__ == "__main__":
