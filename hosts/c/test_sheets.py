@@ -601,6 +601,31 @@ class GoingOn(unittest.TestCase):
             self.assert_gives(sheet, version, ALEF, sizes, f"a?{ALEF}?? ?")
         self.assert_gives(sheet, "search", ALEF, sizes, "2-4\n")
 
+    # Stray, overlong, surrogate, too high and cut off, and then valid characters of each size.
+    DAMAGES = [bytes.fromhex(each) for each in "ff 80 c080 e08080 f08f8080 eda080 f4908080 d7 e282 f09f98".split()]
+    VALID = [c.encode() for c in f"x ?\0{ALEF}\u0800\ud7ff\ufffd😀\U0010ffff"]
+
+    def assert_goes_on(self, sheet, chunk_sizes):
+        """Python says which bytes are bad, and the results have to be those of the sheet without them."""
+        mended = sheet.decode(errors="surrogateescape").encode(errors="replace")
+        rows = [row.split(" ") for row in sheets(mended, "search", "whole", ALEF, "3")[1].splitlines()]
+        for job, expected in [
+                ("marked", mended.decode()),
+                ("search", "".join(row[0] + "\n" for row in rows)),
+                ("wide", "".join(row[1] + "\n" for row in rows))]:
+            for sizes in chunk_sizes:
+                self.assert_gives(sheet, job, ALEF, sizes, expected)
+
+    def test_any_mix_of_damage_in_any_chunks(self):
+        rng = random.Random(7)
+        sheet = b"".join(rng.choices(self.DAMAGES + self.VALID, k=500_000))
+        self.assert_goes_on(sheet, [[len(sheet)], [16384], [1], rng.choices(range(9), k=5000) + [7]])
+
+    def test_a_large_sheet_of_each_kind_of_damage(self):
+        for damage in self.DAMAGES:
+            sheet = ALEF.encode() + damage * (1_000_000 // len(damage))
+            self.assert_goes_on(sheet, [[len(sheet)], [5]])
+
 
 if __name__ == "__main__":
     unittest.main()
