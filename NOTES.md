@@ -17,10 +17,11 @@
 14. A margin never changes which matches are found, or their order.
 15. A wide range contains its match, and reaches no more than the margin beyond it on either side.
 16. A whole match never begins or ends between two digits, wherever the chunks are cut.
+17. Going on after bad UTF-8 keeps every offset, and never changes a valid character.
 
 ## Other rules
 - The C program's tables decide what a vowel is. The sample tables keep dagesh, rafe and the shin and sin dots in the vowels-only version, and drop meteg with the chanting marks.
-- Damaged UTF-8 is refused and never repaired, since a guess could lose a mark.
+- A normalizer or a searcher refuses damaged UTF-8, since a guess could lose a mark, and `sheets` stops at it. Only a mender goes on. A character that's cut off, overlong or a surrogate gets a `?` for each of its bytes.
 - No mark is sorted past a character of class 0, such as the grapheme joiner. The vowels-only version drops joiners and then sorts again, so it's the same with or without them.
 - Doubled and stranded marks are reported, and never removed or mended.
 - Only the same mark twice is doubled. The lamed of Jerusalem rightly has both patah and hiriq, and a shin with both of its dots isn't reported either.

@@ -63,9 +63,9 @@ int main(void) {
 - **Tables.** `Normalizer_new` takes your ranges of letters, vowels, accents and joiners, with the marks' classes, and your decompositions. The library has none of its own. A mark that you don't list is treated like punctuation. hosts/c/hebrew_tables.h is a sample, whose search versions drop direction controls and soft hyphens, so that pasted text is found. When your tables change, normalize again whatever you've indexed.
 - **Scripts.** The sample tables cover Hebrew, Yiddish and Latin, and no other script. So an Arabic vowel counts as punctuation, Greek and Cyrillic letters aren't decomposed, and a Russian stress mark is reported as stranded.
 - **Pushing.** A chunk may end anywhere. Each `push`, and then `finish`, returns the next piece of the three versions, their boundaries and the findings. Join the pieces, and drop each output. Texts have no zero byte after them.
-- **Bad UTF-8** is refused with its offset, and the call changes nothing. `Normalizer_reset` abandons that text. To go on instead, overwrite the bad bytes with `?`, which keeps every offset. If they began in a chunk that was already accepted, reset and push the text again.
+- **Bad UTF-8** is refused with its offset, and the call changes nothing. `Normalizer_reset` abandons that text. To take a sheet that may be damaged, see [Go on after bad UTF-8](#go-on-after-bad-utf-8).
 - **Mapping.** A *cluster* is a letter, or any other character that isn't a mark, with the marks that follow it. A boundary is a place between clusters, as a byte offset in all four texts. All offsets count from the start of the whole text, so a span that's counted from the start of a later piece maps to the wrong letters. Boundaries are plain structs of 32 bytes, which you can keep with your files. `map_span` trusts that they're as they were emitted, so a damaged one can give a wrong span, or even a backward one.
-- **Resources.** A normalizer holds only its tables and room for the text's longest cluster so far, and is for one thread at a time. It normalized 100 MB at about 25 MB a second, in 14 MB of memory or less. Running out of memory aborts the process, and so does passing a role or a version that isn't one of the header's constants, unless the call is inside `niqqud_TRY`.
+- **Resources.** A normalizer holds only its tables and room for the text's longest cluster so far, and is for one thread at a time. It normalized 100 MB at about 25 MB a second, in 14 MB of memory or less when the chunks were small. Each output takes many times its chunk's size. Running out of memory aborts the process, and so does passing a role or a version that isn't one of the header's constants, unless the call is inside `niqqud_TRY`.
 
 dist/c/niqqud.h documents each type and call.
 
@@ -155,10 +155,56 @@ int main(void) {
 - **Pushing.** `push`, `finish` and `reset` work as a plain searcher's do, but a match waits until the sheet has gone past its margin. The library gives ranges and keeps no text, so keep the sheet yourself.
 - **Resources.** Beyond what a plain searcher holds, it keeps where the clusters in one margin start, the matches that are waiting, and two offsets for each cluster that a match could still start at. It searched 100 MB of pointed text at about 45 MB a second.
 
+## Go on after bad UTF-8
+Pass each chunk through a *mender*, from the start of the sheet, and push what comes out. Each byte that isn't part of a valid character becomes one `?`, so every offset is kept and no push is refused. Build this in the same way. It prints `a?א?? ?`.
+
+```c
+#include <stdio.h>
+#include <stdlib.h>
+#include <string.h>
+#include "hebrew_tables.h"
+
+static void show(niqqud_OutputOrBadUtf8 made) {
+  if (made.kind != niqqud_OutputOrBadUtf8_ok) exit(1);
+  if (made.ok.bare.size > 0) fwrite(made.ok.bare.data, 1, made.ok.bare.size, stdout);
+  niqqud_drop_Output(&made.ok);
+}
+
+static void push_mended(niqqud_Normalizer *normalizer, niqqud_U8List mended) {
+  show(niqqud_Normalizer_push(normalizer, (niqqud_Bytes){mended.data, mended.size}));
+  niqqud_drop_U8List(&mended);
+}
+
+int main(void) {
+  niqqud_NormalizerOrBadTable made = new_hebrew_normalizer();
+  if (made.kind != niqqud_NormalizerOrBadTable_ok) return 1;
+  niqqud_Mender mender;
+  niqqud_Mender_new(&mender);
+
+  const char *chunks[] = {"a\xD7", "\xD7\x90\xE2\x82", " \xD7"};
+  for (size_t i = 0; i < COUNT(chunks); i++) {
+    niqqud_Bytes chunk = {(const uint8_t *)chunks[i], strlen(chunks[i])};
+    push_mended(&made.ok, niqqud_Mender_push(&mender, chunk));
+  }
+
+  // Finish the mender first, since it holds back a character that may be cut off.
+  push_mended(&made.ok, niqqud_Mender_finish(&mender));
+  show(niqqud_Normalizer_finish(&made.ok));
+  putchar('\n');
+  niqqud_drop_Mender(&mender);
+  niqqud_drop_Normalizer(&made.ok);
+}
+```
+
+- **Searching.** Push the same bytes to a searcher, with or without a margin. Its ranges are right for the damaged sheet too, but only the mended bytes there are sure to be valid UTF-8. With the sample tables `?` is a gap, so a bad byte inside a word parts it in two.
+- **The next sheet.** After `Mender_finish`, the next push begins a new sheet. To abandon one, finish it and drop what comes out.
+- **Resources.** The time is in proportion to the sheet's size, however it's cut and however much of it is damaged. A mender holds at most three bytes, and a push needs room for two copies of its chunk.
+
 ## What's proved
 These hold for any tables and any text, however it's cut into chunks, once the pieces are joined. In all of them, a letter, mark or joiner is one that your tables list. Any other character counts as punctuation, so an unlisted letter ends a whole word, and a range can part an unlisted mark from its letter.
 - **Tables** are accepted exactly when they have none of the faults that NOTES.md lists. Each character then has the role and class that you gave it, and a combined character stands for all of its parts, however deeply they're nested.
 - **A text** is accepted exactly when it's valid UTF-8. A refusal gives the offset of the first bad character, and changes nothing. A push holds back only the last cluster and any character that's cut off.
+- **A mended text** has the same size, with each valid character where it was and a `?` for every other byte. It's valid UTF-8, so it's accepted, and the rest of this list holds of it.
 - **The fully marked version** is the decomposed text with each letter's marks sorted by class, though never past a joiner or a mark of class 0. No mark is lost, none moves to another letter, and marks of the same class keep their order. If it's normalized again, it's accepted and comes out the same.
 - **The vowels-only version** is the decomposed text without accents and joiners, sorted in the same way. **The bare version** is the decomposed text without any marks. All three have the same letters, spaces and punctuation.
 - **Spelling.** No version changes if a combined character is replaced by its parts, or if two neighboring marks are swapped whose classes differ and aren't 0. A combined character and its parts also have the same marks reported.
@@ -175,12 +221,13 @@ These hold for any tables and any text, however it's cut into chunks, once the p
 - **A wide range** contains its match, reaches no more than the margin beyond it on either side, and takes all the whole clusters that fit. It starts and ends between clusters, and its bytes are inside the sheet and are valid UTF-8.
 - **Every call ends, and none panics,** with one exception that's checked as it runs: an offset has to stay under 2^63. From C, a role, version or scope that isn't one of the header's constants aborts the process, unless the call is inside `niqqud_TRY`.
 
-versions.stet, mistakes.stet, matches.stet and wide_ranges.stet define the results, and proofs/ has the laws about them. The proofs stop at the Stet functions that C calls. They assume the claims of Stet's standard library, and that memory doesn't run out. They don't say how long a call takes, or that your tables are right for your language.
+versions.stet, mistakes.stet, matches.stet, wide_ranges.stet and `is_mended` in utf8.stet define the results, and proofs/ has the laws about them. The proofs stop at the Stet functions that C calls. They assume the claims of Stet's standard library, and that memory doesn't run out. They don't say how long a call takes, or that your tables are right for your language.
 
 ## What's only tested
 - Which fault and code point are named when tables, gaps or groups are refused.
 - A search's memory. Sheets of up to 7 MB are searched with a limit of 1 MB, both with no margin and with the largest.
-- The C interface and `sheets`, including how `find` joins the pieces and searches them, and how `search` reads its margin and what it prints. They're run on half a million words, on a letter with three million marks and on a chunk of 6 MB.
+- How long going on after bad UTF-8 takes. Damaged sheets of 1 to 8 MB have to be normalized or searched in under 10 s, in chunks from one byte to the whole sheet.
+- The C interface, the examples above and `sheets`, including how `find` joins the pieces and searches them, and how `search` reads its margin and what it prints. They're run on half a million words, on a letter with three million marks and on a chunk of 6 MB.
 - The sample tables. Every character's role and parts, and the order of every pair of marks, are compared with Python's Unicode data. That includes which invisible characters are joiners, and which letters a Yiddish ligature stands for. Every character is also tried as a gap, and against each sample group. The test expects only the Latin letters up to U+024F and from U+1E00 to U+1EFF, so it doesn't notice that others, such as ə, are missing.
 
 The library is also compared with a plain model that shares no code with it or its claims, on generated tables and text.

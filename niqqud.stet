@@ -1,7 +1,7 @@
 // Puts the combining marks of streaming text in a consistent order.
 
-part searcher, wide_searcher, proofs/niqqud, proofs/highlighting, proofs/searcher
-part proofs/wide_searcher
+part searcher, wide_searcher, mender, proofs/niqqud, proofs/highlighting, proofs/searcher
+part proofs/wide_searcher, proofs/mender
 
 must only panic explicitly
 
@@ -16,8 +16,8 @@ import ./search { Query, Scan, Scope }
 import ./tables { BadTable, CodeRange, Decomposition, Tables, are_valid }
 import ./tokens { tokenize_words }
 import ./utf8 {
-  begins_utf8, chars_join, chars_of, is_left_over, lists_its_chars, size_of, stops_being_utf8,
-  valid_size, whole_chars,
+  Rest, begins_utf8, chars_join, chars_of, cuts_a_character, is_mended, mend, is_left_over,
+  lists_its_chars, size_of, stops_being_utf8, valid_size, whole_chars,
 }
 import ./versions { cluster_starts, comes_after, edges, ended, is_edge, lie_at, version_of }
 import ./wide_ranges { are_settled, is_widest, ranges_of }

@@ -30,6 +30,25 @@ pub spec fn stops_being_utf8(bytes: [u8], at: Int) -> Bool {
     and every end in at + 1..bytes.size + 1 { not is_utf8(bytes[..end]) }
 }
 
+// This byte is part of a valid character.
+pub spec fn is_in_a_character(bytes: [u8], at: Int) -> Bool {
+  0 <= at < bytes.size and (utf8_whole(bytes, at) or cuts_a_character(bytes, at))
+}
+
+// A valid character has bytes on both sides of this offset.
+pub spec fn cuts_a_character(bytes: [u8], at: Int) -> Bool {
+  any start in max(at - 3, 0)..min(at, bytes.size) {
+    utf8_whole(bytes, start) and at < start + utf8_width(bytes[start])
+  }
+}
+
+// Each byte of a valid character is where it was, and any other has become a `?`.
+pub spec fn is_mended(mended: [u8], bytes: [u8]) -> Bool {
+  mended.size == bytes.size and every at, byte in bytes {
+    mended[at] == if is_in_a_character(bytes, at) { byte } else { '?' }
+  }
+}
+
 // Returns the text without a character that's cut off at its end, or none if it's damaged.
 pub fn whole_chars(bytes: [u8]) -> Str? {
   claim (result is not none) == begins_utf8(bytes)
@@ -65,4 +84,29 @@ pub fn valid_size(bytes: [u8]) -> Int {
   }
 
   at
+}
+
+// Returns the bytes with a `?` for each one that isn't part of a valid character.
+pub fn mend(bytes: [u8]) -> List<u8> {
+  claim is_mended(result, bytes) and is_utf8(result)
+
+  var mended = copy bytes, at = 0
+  while at < bytes.size {
+    invariant 0 <= at <= bytes.size and mended.size == bytes.size and mended[at..] == bytes[at..]
+    invariant not cuts_a_character(bytes, at) and is_utf8(mended[..at])
+    invariant every i in 0..at {
+      mended[i] == if is_in_a_character(bytes, i) { bytes[i] } else { '?' }
+    }
+
+    decreases bytes.size - at
+
+    if bytes.decode_char(at) is some((_, size)) {
+      at += size
+    } else {
+      mended[at] = '?'
+      at += 1
+    }
+  }
+
+  mended
 }

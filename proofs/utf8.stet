@@ -61,3 +61,35 @@ spec fn ending(cut: [u8]) -> [u8] {
   missing = utf8_width(lead) - cut.size
   if missing == 1 { [next] } else if missing == 2 { [next, 0x80] } else { [next, 0x80, 0x80] }
 }
+
+// Neighboring pieces of a text can be mended apart, if no character is cut at the end of either.
+pub proof fn mended_join(
+  first_mended: [u8],
+  first: [u8],
+  second_mended: [u8],
+  second: [u8],
+  rest: [u8],
+) {
+  require is_mended(first_mended, first), is_mended(second_mended, second)
+  require not cuts_a_character(first + second + rest, first.size)
+  require not cuts_a_character(second + rest, second.size)
+  claim is_mended(first_mended + second_mended, first + second)
+  claim not cuts_a_character(first + second + rest, first.size + second.size)
+
+  prove every at in 0..first.size {
+    is_in_a_character(first + second, at) == is_in_a_character(first, at)
+  }
+
+  prove every at in 0..second.size {
+    is_in_a_character(first + second, first.size + at) == is_in_a_character(second, at)
+  }
+}
+
+pub proof fn valid_text_stays(mended: [u8], bytes: [u8]) {
+  require is_mended(mended, bytes)
+  claim if is_utf8(bytes) { mended == bytes }
+
+  prove if is_utf8(bytes) {
+    every at in 0..bytes.size { is_in_a_character(bytes, at) }
+  }
+}

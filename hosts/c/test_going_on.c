@@ -15,7 +15,6 @@ static const char *job;
 static niqqud_Normalizer normalizer;
 static niqqud_Searcher searcher;
 static niqqud_WideSearcher wide_searcher;
-static FILE *out;
 
 static bool is_job(const char *name) { return strcmp(job, name) == 0; }
 
@@ -34,32 +33,36 @@ static void start(niqqud_Bytes words) {
 }
 
 static void print_span(niqqud_Span span) {
-  fprintf(out, "%lld-%lld\n", (long long)span.start, (long long)span.end);
+  printf("%lld-%lld\n", (long long)span.start, (long long)span.end);
 }
 
-// Pushes a chunk, or finishes if it's NULL. Returns the offset of a refusal, or -1.
-static int64_t push(const niqqud_Bytes *chunk) {
+// Pushes a chunk, or finishes if it's NULL.
+static void push(const niqqud_Bytes *chunk) {
   if (is_job("search")) {
     niqqud_SpanListOrBadUtf8 found =
       chunk ? niqqud_Searcher_push(&searcher, *chunk) : niqqud_Searcher_finish(&searcher);
-    if (found.kind != niqqud_SpanListOrBadUtf8_ok) return found.failed.offset;
+    assert(found.kind == niqqud_SpanListOrBadUtf8_ok);
     for (size_t i = 0; i < found.ok.size; i++) print_span(found.ok.data[i]);
     niqqud_drop_SpanList(&found.ok);
   } else if (is_job("wide")) {
     niqqud_WideMatchListOrBadUtf8 found = chunk ? niqqud_WideSearcher_push(&wide_searcher, *chunk)
                                                 : niqqud_WideSearcher_finish(&wide_searcher);
-    if (found.kind != niqqud_WideMatchListOrBadUtf8_ok) return found.failed.offset;
+    assert(found.kind == niqqud_WideMatchListOrBadUtf8_ok);
     for (size_t i = 0; i < found.ok.size; i++) print_span(found.ok.data[i].wide);
     niqqud_drop_WideMatchList(&found.ok);
   } else {
     niqqud_OutputOrBadUtf8 made =
       chunk ? niqqud_Normalizer_push(&normalizer, *chunk) : niqqud_Normalizer_finish(&normalizer);
-    if (made.kind != niqqud_OutputOrBadUtf8_ok) return made.failed.offset;
+    assert(made.kind == niqqud_OutputOrBadUtf8_ok);
     niqqud_Text text = is_job("marked") ? made.ok.marked : is_job("vowels") ? made.ok.vowels : made.ok.bare;
-    if (text.size > 0) fwrite(text.data, 1, text.size, out);
+    if (text.size > 0) fwrite(text.data, 1, text.size, stdout);
     niqqud_drop_Output(&made.ok);
   }
-  return -1;
+}
+
+static void push_mended(niqqud_U8List mended) {
+  push(&(niqqud_Bytes){mended.data, mended.size});
+  niqqud_drop_U8List(&mended);
 }
 
 int main(int argc, char **argv) {
@@ -71,28 +74,16 @@ int main(int argc, char **argv) {
   const size_t size = fread(sheet, 1, sizeof sheet, stdin);
   assert(feof(stdin));
 
-  char *printed;
-  size_t printed_size;
-  out = open_memstream(&printed, &printed_size);
-  for (size_t at = 0, arg = 3;;) {
+  niqqud_Mender mender;
+  niqqud_Mender_new(&mender);
+  for (size_t at = 0, arg = 3; at < size;) {
     size_t step = strtoul(argv[arg], NULL, 10);
     niqqud_Bytes chunk = {sheet + at, size - at < step ? size - at : step};
-    int64_t bad = push(at < size ? &chunk : NULL);
-    if (bad >= 0) {
-      sheet[bad] = '?';
-      if ((size_t)bad >= at) continue;
-      niqqud_Normalizer_reset(&normalizer);
-      niqqud_Searcher_reset(&searcher);
-      niqqud_WideSearcher_reset(&wide_searcher);
-      rewind(out);
-      at = 0, arg = 3;
-    } else if (at < size) {
-      at += chunk.size;
-      if (argv[arg + 1]) arg++;
-    } else {
-      break;
-    }
+    push_mended(niqqud_Mender_push(&mender, chunk));
+    at += chunk.size;
+    if (argv[arg + 1]) arg++;
   }
-  fclose(out);
-  fwrite(printed, 1, printed_size, stdout);
+  push_mended(niqqud_Mender_finish(&mender));
+  push(NULL);
+  niqqud_drop_Mender(&mender);
 }
