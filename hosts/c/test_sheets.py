@@ -243,6 +243,19 @@ class Search(unittest.TestCase):
         self.assert_finds(sheet, "hag", "9-14")
         self.assert_finds(sheet, "\u1e25AG", "9-14")
 
+    def test_the_letters_of_a_transliteration(self):
+        self.assert_finds("b\u0259n\u00ea", "ne", "", "whole")
+        self.assertEqual(sheets("\u0259\u0301\u025b\u0301\u0254\u0304", "check"), (0, ""))
+        self.assert_finds("\u0259", "\u0259\u0301", "")
+        self.assert_finds("\u02be\u0115l\u014dh\u00eem", "elohim", "2-11", "whole")
+
+    def test_both_spellings_of_ezh_with_a_caron(self):
+        combined, typed = "\u01ef", "\u0292\u030c"
+        self.assertEqual(sheets(combined, "print", "marked"), (0, typed))
+        self.assertEqual(sheets(combined, "print", "bare"), (0, "\u0292"))
+        self.assert_finds(combined, typed, "0-2")
+        self.assert_finds(typed, combined, "0-4")
+
     def test_no_range_comes_twice(self):
         self.assert_finds("\u05f0\u05f0", VAV, "0-2 2-4")
         self.assert_finds("\u05f0\u05f0", VAV + VAV, "0-2 0-4 2-4")
