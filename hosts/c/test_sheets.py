@@ -367,10 +367,10 @@ class SampleTables(unittest.TestCase):
     JOINERS = {c for c in characters((0, 0xFFFF)) if is_invisible(c)} | {unicodedata.lookup(name) for name in [
         "COMBINING GRAPHEME JOINER", "COMBINING ENCLOSING KEYCAP",
         *(f"VARIATION SELECTOR-{n}" for n in range(1, 17))]}
-    LETTERS = {unicodedata.lookup("DOTTED CIRCLE")} | {
-        c for c in characters((0, 0x24F), (0x590, 0x5FF), (0x1E00, 0x1EFF))
-        if is_shaped_like_a_hebrew_letter(c) or c.isalpha() and unicodedata.name(c).startswith("LATIN")}
     ALL = characters((0, 0xD7FF), (0xE000, 0x10FFFF))
+    LATIN = {c for c in ALL if c.isalpha() and unicodedata.name(c, "").startswith("LATIN")}
+    LETTERS = LATIN | {unicodedata.lookup("DOTTED CIRCLE")} | {
+        c for c in characters((0x590, 0x5FF)) if is_shaped_like_a_hebrew_letter(c)}
     PARTS = decompositions(ALL, LETTERS | MARKS)
 
     def assert_prints(self, version, pieces, expected):
@@ -389,6 +389,26 @@ class SampleTables(unittest.TestCase):
         for version, dropped in [("marked", set()), ("vowels", accents), ("bare", all_marks)]:
             table = dict.fromkeys(map(ord, dropped))
             self.assert_prints(version, pieces, [parts.translate(table) for parts in marked])
+
+    def test_a_latin_letter_is_the_same_in_all_of_its_canonical_spellings(self):
+        def nfd(text):
+            return unicodedata.normalize("NFD", text)
+
+        starting_with = {}
+        for c in self.ALL:
+            starting_with.setdefault(nfd(c)[0], []).append(c)
+
+        spellings = []
+        for parts in sorted(map(nfd, self.LATIN)):
+            marks = [c for mark in parts[1:] for c in starting_with[mark]]
+            endings = ["".join(each) for size in range(len(parts)) for each in itertools.permutations(marks, size)]
+            spellings += [c + ending for c in starting_with[parts[0]] for ending in endings if nfd(c + ending) == parts]
+
+        self.assertLess(self.LATIN, set(spellings))
+        self.assert_prints("marked", spellings, [nfd(each) for each in spellings])
+        for version in ["vowels", "bare"]:
+            self.assert_prints(version, spellings, [nfd(each)[0] for each in spellings])
+        self.assertEqual(sheets(" ".join(spellings), "check"), (0, ""))
 
     def test_each_pair_of_marks_is_ordered_as_in_unicode(self):
         marks = sorted(self.MARKS | self.JOINERS)
