@@ -18,6 +18,7 @@
 15. A wide range contains its match, and reaches no more than the margin beyond it on either side.
 16. A whole match never begins or ends between two digits, wherever the chunks are cut.
 17. Going on after bad UTF-8 keeps every offset, and never changes a valid character.
+18. With the sample tables, a Latin letter comes out the same in all of its canonically equivalent spellings.
 
 ## Other rules
 - The C program's tables decide what a vowel is. The sample tables keep dagesh, rafe and the shin and sin dots in the vowels-only version, and drop meteg with the chanting marks.
@@ -28,6 +29,7 @@
 - Each repeat of a mark on one letter is a finding, even with other marks or a joiner between.
 - A mark is stranded if the last character before it, marks and joiners aside, isn't a letter. It's not also reported as doubled. A joiner is never reported.
 - With the sample tables, the inverted nun (U+05C6) and the dotted circle (U+25CC) carry marks as letters do. A mark on a no-break space is stranded, since a lesson can use the dotted circle.
+- The sample tables' Latin letters are all the letters whose name in Unicode 14 begins with LATIN. They have only their canonical decompositions, so the ligature ﬁ is one letter. Modifier letters, such as the signs for alef and ayin (U+02BE and U+02BF), aren't letters.
 - Stranded marks are highlighted with the space or other character before them. At the start of a text, they're a cluster by themselves.
 - The sample tables count the marks that all scripts share as accents, so both search versions have e for é.
 - The sample tables' joiners are the invisible U+00AD, U+034F, U+061C, U+200C to U+200F, U+202A to U+202E, U+2060 to U+2064, U+2066 to U+206F and U+FEFF, the variation selectors U+FE00 to U+FE0F, and the emoji keycap. The zero-width space, U+200B, parts words, and every version keeps it.

@@ -228,6 +228,6 @@ versions.stet, mistakes.stet, matches.stet, wide_ranges.stet and `is_mended` in 
 - A search's memory. Sheets of up to 7 MB are searched with a limit of 1 MB, both with no margin and with the largest.
 - How long going on after bad UTF-8 takes. Damaged sheets of 1 to 8 MB have to be normalized or searched in under 10 s, in chunks from one byte to the whole sheet.
 - The C interface, the examples above and `sheets`, including how `find` joins the pieces and searches them, and how `search` reads its margin and what it prints. They're run on half a million words, on a letter with three million marks and on a chunk of 6 MB.
-- The sample tables. Every character's role and parts, and the order of every pair of marks, are compared with Python's Unicode data. That includes which invisible characters are joiners, and which letters a Yiddish ligature stands for. Every character is also tried as a gap, and against each sample group. The test expects only the Latin letters up to U+024F and from U+1E00 to U+1EFF, so it doesn't notice that others, such as ə, are missing.
+- The sample tables. Every character's role and parts, and the order of every pair of marks, are compared with Python's Unicode data. That includes which invisible characters are joiners, and which letters a Yiddish ligature stands for. Every character is also tried as a gap, and against each sample group. Every Latin letter is tried in all of its canonically equivalent spellings.
 
 The library is also compared with a plain model that shares no code with it or its claims, on generated tables and text.

@@ -19,9 +19,15 @@ static const niqqud_CodeRange hebrew_ranges[] = {
   // which a lesson shows a mark by itself.
   LETTER(0x05D0, 0x05EA), LETTER(0x05EF, 0x05F2), LETTER(0x05C6, 0x05C6), LETTER(0x25CC, 0x25CC),
 
-  // Latin letters, for transliteration.
+  // For transliteration, every letter whose name in Unicode 14 begins with LATIN. That leaves out
+  // the signs for alef and ayin, so that a whole word is found without them.
   LETTER('A', 'Z'), LETTER('a', 'z'), LETTER(0x00C0, 0x00D6), LETTER(0x00D8, 0x00F6),
-  LETTER(0x00F8, 0x024F), LETTER(0x1E00, 0x1EFF),
+  LETTER(0x00F8, 0x02AF), LETTER(0x1D00, 0x1D25), LETTER(0x1D62, 0x1D65), LETTER(0x1D6B, 0x1D77),
+  LETTER(0x1D79, 0x1D9A), LETTER(0x1E00, 0x1EFF), LETTER(0x2090, 0x209C), LETTER(0x2184, 0x2184),
+  LETTER(0x2C60, 0x2C7C), LETTER(0x2C7E, 0x2C7F), LETTER(0xA722, 0xA76F), LETTER(0xA771, 0xA787),
+  LETTER(0xA78B, 0xA7CA), LETTER(0xA7D0, 0xA7D1), LETTER(0xA7D3, 0xA7D3), LETTER(0xA7D5, 0xA7D9),
+  LETTER(0xA7F5, 0xA7F7), LETTER(0xA7FA, 0xA7FF), LETTER(0xAB30, 0xAB5A), LETTER(0xAB60, 0xAB64),
+  LETTER(0xAB66, 0xAB68), LETTER(0xFB00, 0xFB06), LETTER(0x1DF00, 0x1DF1E),
 
   // Vowels, dagesh, rafe, the shin and sin dots, and varika.
   VOWEL(0x05B0, 0x05B0, 10), VOWEL(0x05B1, 0x05B1, 11), VOWEL(0x05B2, 0x05B2, 12),

@@ -66,7 +66,8 @@ COMBINED(0x01E1, 0x0227, 0x0304), COMBINED(0x01E2, 0x00C6, 0x0304),
 COMBINED(0x01E3, 0x00E6, 0x0304), COMBINED(0x01E6, 'G', 0x030C), COMBINED(0x01E7, 'g', 0x030C),
 COMBINED(0x01E8, 'K', 0x030C), COMBINED(0x01E9, 'k', 0x030C), COMBINED(0x01EA, 'O', 0x0328),
 COMBINED(0x01EB, 'o', 0x0328), COMBINED(0x01EC, 0x01EA, 0x0304), COMBINED(0x01ED, 0x01EB, 0x0304),
-COMBINED(0x01EE, 0x01B7, 0x030C), COMBINED(0x01F0, 'j', 0x030C), COMBINED(0x01F4, 'G', 0x0301),
+COMBINED(0x01EE, 0x01B7, 0x030C), COMBINED(0x01EF, 0x0292, 0x030C),
+COMBINED(0x01F0, 'j', 0x030C), COMBINED(0x01F4, 'G', 0x0301),
 COMBINED(0x01F5, 'g', 0x0301), COMBINED(0x01F8, 'N', 0x0300), COMBINED(0x01F9, 'n', 0x0300),
 COMBINED(0x01FA, 0x00C5, 0x0301), COMBINED(0x01FB, 0x00E5, 0x0301),
 COMBINED(0x01FC, 0x00C6, 0x0301), COMBINED(0x01FD, 0x00E6, 0x0301),
