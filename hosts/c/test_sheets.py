@@ -3,6 +3,7 @@ import bisect
 import itertools
 import os
 import pathlib
+import pty
 import random
 import re
 import string
@@ -612,6 +613,29 @@ class LargeSheets(unittest.TestCase):
         end = len(before + words)
         expected = f"{len(before)}-{end} {len(before) - 1000}-{end + 2} {before[-1000:]}{words} x\n"
         self.assertTrue(sheets(before + words + " x", "search", "whole", words, "1000") == (0, expected))
+
+
+class Terminal(unittest.TestCase):
+    def typed(self, keys, *args):
+        """As `sheets`, at a terminal that stays open."""
+        keyboard, terminal = pty.openpty()
+        self.addCleanup(os.close, keyboard)
+        self.addCleanup(os.close, terminal)
+        os.write(keyboard, keys.encode())
+        done = subprocess.run([os.environ["SHEETS"], *args], stdin=terminal, capture_output=True, timeout=10)
+        return done.returncode, (done.stdout + done.stderr).decode()
+
+    def test_one_ctrl_d_ends_a_search(self):
+        self.assertEqual(self.typed("a b\n\x04", "search", "whole", "a"), (0, "0-1 a\n"))
+
+    def test_each_command_stops_at_the_first_end_of_input(self):
+        commands = ["print bare", "find bare a", "search whole a", "search whole a 2", "check"]
+        # In the middle of a line, the first Ctrl-D only sends what's been typed.
+        sheets_and_endings = [("", "\x04"), ("a b\n", "\x04"), ("a\nb", "\x04\x04")]
+        for command, (sheet, ending) in itertools.product(commands, sheets_and_endings):
+            with self.subTest(command=command, sheet=sheet):
+                later = f" a {PATAH}\n\x04\x04"
+                self.assertEqual(self.typed(sheet + ending + later, *command.split()), sheets(sheet, *command.split()))
 
 
 class GoingOn(unittest.TestCase):
