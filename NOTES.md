@@ -40,6 +40,7 @@
 - Tables are refused for a backward range, overlapping ranges, a code that isn't a character, a character that's decomposed twice or into nothing, or a cycle. For a cycle, the refusal names a character that's in it.
 - A span with no bytes, or one that reaches past the boundaries, is refused. A cluster that a version leaves out maps to an empty span there.
 - `sheets find` matches bytes, so matches may overlap, and a last letter matches one that has further marks after those asked for. So bet with patah finds bet with patah and dagesh, but bet with dagesh doesn't, since the patah sorts first.
+- Every `sheets` command finishes at the first end of input, even at a terminal.
 - `sheets` says `bad UTF-8 at byte N` of a damaged sheet, and adds `of the words` for damaged words. If both are damaged, it names the words.
 
 ### Searching

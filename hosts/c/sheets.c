@@ -82,6 +82,15 @@ static niqqud_Output accepted(Source source, niqqud_OutputOrBadUtf8 result) {
   return result.ok;
 }
 
+// Returns the size of the file's next chunk, or 0 at its end. A terminal can be read again after
+// its end, and fread may do so.
+static size_t read_chunk(FILE *file, uint8_t chunk[CHUNK_SIZE]) {
+  if (feof(file)) return 0;
+  size_t size = fread(chunk, 1, CHUNK_SIZE, file);
+  if (ferror(file)) quit("can't read the sheet");
+  return size;
+}
+
 // One pass over a file.
 typedef struct {
   niqqud_Normalizer *normalizer;
@@ -95,8 +104,7 @@ static bool read_next(Reader *reader, niqqud_Output *output) {
   if (reader->is_finished) return false;
 
   uint8_t chunk[CHUNK_SIZE];
-  size_t size = fread(chunk, 1, sizeof chunk, reader->file);
-  if (ferror(reader->file)) quit("can't read the sheet");
+  size_t size = read_chunk(reader->file, chunk);
   if (reader->original) append(reader->original, chunk, size);
 
   reader->is_finished = size == 0;
@@ -208,8 +216,7 @@ static bool read_sheet(niqqud_Searcher *searcher, Buffer *sheet) {
   size_t size;
   do {
     uint8_t chunk[CHUNK_SIZE];
-    size = fread(chunk, 1, sizeof chunk, stdin);
-    if (ferror(stdin)) quit("can't read the sheet");
+    size = read_chunk(stdin, chunk);
     append(sheet, chunk, size);
 
     niqqud_SpanList matches = next_matches(searcher, chunk, size);
