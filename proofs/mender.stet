@@ -20,18 +20,13 @@ pub fn mend_chunks(edit mender: Mender, chunks: [List<u8>]) -> List<u8> {
     spec all = mender.partial + chunk
     spec rest = Rest { bytes: joined(chunks[at + 1..]) }
     prove chunks == chunks[..at] + [chunk] + chunks[at + 1..]
-    prove text == used + (all + rest.bytes)
     piece = mender.push(chunk)
     spec more = all[..piece.size]
-    prove not cuts_a_character(all + rest.bytes, more.size)
-    prove all + rest.bytes == more + (mender.partial + rest.bytes)
     proof utf8.mended_join(whole, used, piece, more, mender.partial + rest.bytes)
     whole += piece
-    prove chunks[..at + 1] == chunks[..at] + [chunk]
     spec used = used + more
   }
 
-  prove used + mender.partial == text
   spec left = mender.partial
   last = mender.finish()
   proof utf8.mended_join(whole, used, last, left, [])

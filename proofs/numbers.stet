@@ -28,7 +28,8 @@ pub proof fn numbers_stay_whole(
 
   alphabet = query.alphabet
   units = units_in(sheet, alphabet)
-  count = units_in(sheet[..between], alphabet).size
+
+  // The two digits are neighboring units, or in one run of gaps, and later text leaves them so.
   adds_a_digit(sheet, before, between, alphabet)
   adds_a_digit(sheet, between, after, alphabet)
   units_go_on(sheet, after, sheet.size, alphabet)
@@ -37,6 +38,8 @@ pub proof fn numbers_stay_whole(
     alphabet.tables.decomposed(sheet[after..]),
     alphabet,
   )
+
+  // A range that began or ended between them would have one of those as its first or last unit.
   prove every first in 0..units.size {
     if fits_at(units, first, query) {
       range_at(sheet, first, query).start != size_of(sheet[..between])
@@ -51,6 +54,7 @@ pub proof fn numbers_stay_whole(
   }
 }
 
+// A longer start of the sheet has the units of a shorter one, extended by what lies between.
 proof fn units_go_on(sheet: [Char], start: Int, end: Int, alphabet: Alphabet) {
   require 0 <= start <= end <= sheet.size
   claim units_in(sheet[..end], alphabet) == extended(
@@ -60,7 +64,6 @@ proof fn units_go_on(sheet: [Char], start: Int, end: Int, alphabet: Alphabet) {
   )
 
   tables = alphabet.tables
-  prove sheet[..end] == sheet[..start] + sheet[start..end]
   extends_in_steps(
     [],
     tables.decomposed(sheet[..start]),
@@ -87,8 +90,6 @@ proof fn adds_a_digit(sheet: [Char], start: Int, end: Int, alphabet: Alphabet) {
   claim has_added_a_digit(units_in(sheet[..start], alphabet), units_in(sheet[..end], alphabet))
   claim size_of(sheet[..start]) < size_of(sheet[..end])
 
-  prove sheet[..end] == sheet[..start] + sheet[start..end]
-
   units_go_on(sheet, start, end, alphabet)
   marks_leave_digits(
     units_in(sheet[..start], alphabet),
@@ -97,6 +98,7 @@ proof fn adds_a_digit(sheet: [Char], start: Int, end: Int, alphabet: Alphabet) {
   )
 }
 
+// Marks and joiners change nothing that's said of digits, before a digit or after it.
 proof fn marks_leave_digits(units: [Unit], parts: [Char], alphabet: Alphabet) {
   spec bases = parts.filter(c => is_base(c, alphabet.tables))
   spec longer = extended(units, parts, alphabet)
@@ -109,10 +111,7 @@ proof fn marks_leave_digits(units: [Unit], parts: [Char], alphabet: Alphabet) {
 
   decreases parts.size
 
-  if parts.last() is some(c) {
-    prove parts == parts[..parts.size - 1] + [c]
-    marks_leave_digits(units, parts[..parts.size - 1], alphabet)
-  }
+  if parts.last() is some(c) { marks_leave_digits(units, parts[..parts.size - 1], alphabet) }
 }
 
 // A unit's cluster comes before an edge if the unit begins before it, and otherwise after it.
@@ -132,8 +131,6 @@ proof fn lies_to_one_side(sheet: [Char], edge: Int, index: Int, alphabet: Alphab
   is_a_cluster(sheet, index, alphabet)
   lies_inside(sheet, index, alphabet)
   if edge < sheet.size {
-    prove before[..edge] == sheet[..edge]
-    prove before == sheet[..edge] + before[edge..]
     units_go_on(sheet, edge, before.size, alphabet)
     if index < units_in(before, alphabet).size { lies_to_one_side(before, edge, index, alphabet) }
   }

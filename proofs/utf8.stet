@@ -75,14 +75,6 @@ pub proof fn mended_join(
   require not cuts_a_character(second + rest, second.size)
   claim is_mended(first_mended + second_mended, first + second)
   claim not cuts_a_character(first + second + rest, first.size + second.size)
-
-  prove every at in 0..first.size {
-    is_in_a_character(first + second, at) == is_in_a_character(first, at)
-  }
-
-  prove every at in 0..second.size {
-    is_in_a_character(first + second, first.size + at) == is_in_a_character(second, at)
-  }
 }
 
 pub proof fn valid_text_stays(mended: [u8], bytes: [u8]) {
