@@ -103,7 +103,7 @@ int main(void) {
 }
 ```
 
-- **What matches.** The sheet's letters need the marks that the words give them, and may have more. Any run of *gaps*, such as spaces, line and page breaks and maqaf, matches any other. The characters of a *group*, such as gershayim and `"`, count as the same. A `whole` match has no letter beside it and never splits a number, so `Psalm 11` doesn't find Psalm 119. NOTES.md has all the rules.
+- **What matches.** The sheet's letters need the marks that the words give them, and may have more. Any run of *gaps*, such as spaces, line and page breaks and maqaf, matches any other. The characters of a *group*, such as gershayim and `"`, count as the same. A `whole` match has no letter beside it and never splits a number, so `Psalm 11` doesn't find Psalm 119. NOTES.md has the finer points.
 - **Tables.** `Searcher_new` takes a normalizer's tables, and then your gaps and groups, the words and the scope. hosts/c/hebrew_tables.h has samples. A refusal is `bad_table` with the code at fault, `bad_words` with the offset of bad UTF-8, or `nothing_to_search_for`.
 - **Pushing.** A chunk may end anywhere, and bad UTF-8 is refused as a normalizer refuses it. Ranges count from the start of the sheet. After `Searcher_finish`, or `Searcher_reset` to abandon a sheet, the next one counts from 0 again.
 - **Two limits.** A word that's spelled with an extra vav or yod is a different word, so דוד doesn't find דויד. And a quotation mark ends a whole word, even inside an abbreviation, so the whole word רש is found in רש״י.
@@ -213,7 +213,7 @@ These hold for any tables and any text, however it's cut into chunks, once the p
 - **Mapping.** Given all of a text's boundaries, any range that has bytes and lies inside a version is mapped to just the clusters that it touches. So it has whole letters with all their marks, and the bytes there are what those clusters become in that version. Any other range is refused, with the right reason.
 - **Findings.** Each doubled or stranded mark is reported once, in order, with its offset and its whole cluster. Nothing else is reported.
 - **A search is refused** in exactly three cases, and the refusal says which: its tables, gaps or groups have a fault that NOTES.md lists, its words are bad UTF-8, or its words have nothing to match. A sheet is accepted or refused as any text is.
-- **A search gives exactly the matches** that the rules in NOTES.md describe for your gaps and groups, in order, and no range twice. A push holds back only the matches that end in the last cluster. After finishing or abandoning a sheet, a searcher is as good as new.
+- **A search gives exactly the matches** that this page and NOTES.md describe for your gaps and groups, in order, and no range twice. A push holds back only the matches that end in the last cluster. After finishing or abandoning a sheet, a searcher is as good as new.
 - **A whole match** never begins or ends between two digits, even with marks or joiners between them, and even if your gaps or groups have digits.
 - **Taking a mark off the words** never loses a match, and never has the words refused.
 - **Every match** starts and ends between clusters, so it has whole letters with all their marks.
