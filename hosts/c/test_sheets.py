@@ -21,12 +21,19 @@ SHALOM_TYPED = SHIN + SHIN_DOT + QAMATS + LAMED + ETNAHTA + VAV + HOLAM + FINAL_
 SHALOM_COMBINED = "\ufb2a" + QAMATS + LAMED + "\ufb4b" + FINAL_MEM
 ALEIKHEM = "\u05e2\u05b2\u05dc\u05b5\u05d9\u05db\u05b6\u05dd"
 
+# One of each kind.
+COMMANDS = [each.split() for each in ["print bare", "find bare a", "search whole a", "search whole a 2", "check"]]
+
+
+def run_sheets(args, stdout=subprocess.PIPE, timeout=120, **stdin):
+    """Returns the exit code, and all that was printed."""
+    done = subprocess.run([os.environ["SHEETS"], *args], stdout=stdout, stderr=subprocess.PIPE, timeout=timeout, **stdin)
+    return done.returncode, ((done.stdout or b"") + done.stderr).decode()
+
 
 def sheets(sheet, *args):
-    """Returns the exit code, and all that was printed."""
-    data = sheet.encode() if isinstance(sheet, str) else sheet
-    done = subprocess.run([os.environ["SHEETS"], *args], input=data, capture_output=True, timeout=120)
-    return done.returncode, (done.stdout + done.stderr).decode()
+    """Runs it on a sheet that's given as text or as bytes."""
+    return run_sheets(args, input=sheet.encode() if isinstance(sheet, str) else sheet)
 
 
 def characters(*ranges):
@@ -177,6 +184,33 @@ class Commands(unittest.TestCase):
         self.assertEqual(sheets("ab", "find", "bare", b"a\xff"), (2, "bad UTF-8 at byte 1 of the words\n"))
         self.assertEqual(sheets(b"a\xff", "find", "bare", "a"), (2, "bad UTF-8 at byte 1\n"))
 
+    def test_find_prints_a_line_break_and_search_prints_a_space(self):
+        self.assertEqual(sheets("a\nb", "find", "bare", "a\nb"), (0, "0-3 a\nb\n"))
+        self.assertEqual(sheets("a\nb", "search", "whole", "a\nb"), (0, "0-3 a b\n"))
+
+    def test_a_match_in_the_last_byte_of_a_full_chunk(self):
+        sheet = " " * 16_383 + "a"
+        self.assertEqual(sheets(sheet, "find", "bare", "a"), (0, "16383-16384 a\n"))
+        self.assertEqual(sheets(sheet, "search", "whole", "a"), (0, "16383-16384 a\n"))
+        self.assertEqual(sheets(sheet, "search", "whole", "a", "2"), (0, "16383-16384 16381-16384   a\n"))
+
+    def test_check_prints_what_it_found_before_the_damage(self):
+        self.assertEqual(
+            sheets(PATAH.encode() + b" " * 20_000 + b"\xff", "check"),
+            (2, "0-2 stranded U+05B7 at 0\nbad UTF-8 at byte 20002\n"))
+
+    def test_a_folder_cannot_be_read(self):
+        folder = os.open(".", os.O_RDONLY)
+        self.addCleanup(os.close, folder)
+        for command in COMMANDS:
+            self.assertEqual(run_sheets(command, stdin=folder), (2, "can't read the sheet\n"), command)
+
+    def test_an_output_that_cannot_be_written(self):
+        with open(os.devnull, "rb") as read_only:
+            for command in COMMANDS:
+                ended = run_sheets(command, input=f"a {PATAH}".encode(), stdout=read_only)
+                self.assertEqual(ended, (2, "can't write the output\n"), command)
+
     def test_trouble(self):
         self.assertEqual(sheets(b"ab\xff", "check"), (2, "bad UTF-8 at byte 2\n"))
         self.assertEqual(sheets(b"ab\xd7", "check"), (2, "bad UTF-8 at byte 2\n"))
@@ -184,12 +218,14 @@ class Commands(unittest.TestCase):
         self.assertEqual(sheets("", "print", "loud")[0], 2)
 
 
-class Search(unittest.TestCase):
+class SearchCase(unittest.TestCase):
     def assert_finds(self, sheet, words, ranges, scope="anywhere"):
         """The ranges are written as they're printed, with spaces between them."""
         lines = (f"{each} {shown(sheet.encode(), *map(int, each.split('-')))}\n" for each in ranges.split())
         self.assertEqual(sheets(sheet, "search", scope, words), (0 if ranges else 1, "".join(lines)))
 
+
+class Search(SearchCase):
     def test_a_typed_phrase_finds_the_pointed_one(self):
         sheet = "".join(["כ", DAGESH, QAMATS_QATAN, LAMED, MAQAF, "ה", QAMATS, ALEF, QAMATS, "ר", SEGOL, "ץ"])
         self.assert_finds(sheet, "כל הארץ", "0-24")
@@ -267,10 +303,6 @@ class Search(unittest.TestCase):
         for words in [MAQAF + PATAH + "\u200f", ""]:
             self.assertEqual(sheets(sheet, "search", "anywhere", words), (2, "nothing to search for\n"))
 
-    def test_the_limits_that_the_readme_gives(self):
-        self.assert_finds("דויד", "דוד", "")
-        self.assert_finds("רש\u05f4י", "רש", "0-4", "whole")
-
     def test_a_damaged_sheet_has_no_matches_printed(self):
         for damage in [b"\xff", b"\xd7"]:
             self.assertEqual(
@@ -280,6 +312,39 @@ class Search(unittest.TestCase):
         self.assert_finds("", "a", "")
         self.assertEqual(sheets(b"\xff", "search", "whole", " "), (2, "nothing to search for\n"))
         self.assertEqual(sheets("a", "search", "bare", "a")[0], 2)
+
+
+class Limits(SearchCase):
+    """The limits that README.md gives."""
+
+    def test_an_extra_yod_makes_another_word(self):
+        self.assert_finds("דויד", "דוד", "")
+
+    def test_quotation_marks_and_brackets_hide_a_phrase_and_end_a_word(self):
+        self.assert_finds('ויאמר "שלום"', "ויאמר שלום", "", "whole")
+        self.assert_finds("בר[" + ALEF + "]שית", "בר", "0-4", "whole")
+        self.assert_finds("רש\u05f4י", "רש", "0-4", "whole")
+
+    def test_a_final_letter_and_a_latin_ligature_match_only_themselves(self):
+        self.assert_finds("מלכים", "מלך", "")
+        self.assert_finds("te\ufb01llin", "tefillin", "", "whole")
+
+    def test_a_vowel_matches_only_on_its_own_letter(self):
+        sheet = SHIN + LAMED + HOLAM + VAV + FINAL_MEM
+        self.assert_finds(sheet, "שלום", "0-10")
+        self.assert_finds(sheet, SHIN + LAMED + VAV + HOLAM + FINAL_MEM, "")
+
+    def test_only_a_to_z_have_their_capitals_grouped(self):
+        sheet = "\u0141\u00f3d\u017a"
+        self.assert_finds(sheet, "\u0141odz", "0-7", "whole")
+        self.assert_finds(sheet, "\u0142odz", "", "whole")
+
+    def test_a_phrase_runs_over_the_end_of_a_sentence(self):
+        self.assert_finds("סוף.\n\nהתחלה", "סוף התחלה", "0-19", "whole")
+
+    def test_control_characters_are_printed_as_they_are(self):
+        self.assertEqual(sheets("a\x1bb c", "search", "whole", "b", "1"), (0, "2-3 1-4 \x1bb \n"))
+        self.assertEqual(sheets("x \u202bשלום\u202c", "search", "whole", "x", "4"), (0, "0-1 0-5 x \u202b\n"))
 
 
 class Margins(unittest.TestCase):
@@ -622,20 +687,18 @@ class Terminal(unittest.TestCase):
         self.addCleanup(os.close, keyboard)
         self.addCleanup(os.close, terminal)
         os.write(keyboard, keys.encode())
-        done = subprocess.run([os.environ["SHEETS"], *args], stdin=terminal, capture_output=True, timeout=10)
-        return done.returncode, (done.stdout + done.stderr).decode()
+        return run_sheets(args, stdin=terminal, timeout=10)
 
     def test_one_ctrl_d_ends_a_search(self):
         self.assertEqual(self.typed("a b\n\x04", "search", "whole", "a"), (0, "0-1 a\n"))
 
     def test_each_command_stops_at_the_first_end_of_input(self):
-        commands = ["print bare", "find bare a", "search whole a", "search whole a 2", "check"]
         # In the middle of a line, the first Ctrl-D only sends what's been typed.
         sheets_and_endings = [("", "\x04"), ("a b\n", "\x04"), ("a\nb", "\x04\x04")]
-        for command, (sheet, ending) in itertools.product(commands, sheets_and_endings):
+        for command, (sheet, ending) in itertools.product(COMMANDS, sheets_and_endings):
             with self.subTest(command=command, sheet=sheet):
                 later = f" a {PATAH}\n\x04\x04"
-                self.assertEqual(self.typed(sheet + ending + later, *command.split()), sheets(sheet, *command.split()))
+                self.assertEqual(self.typed(sheet + ending + later, *command), sheets(sheet, *command))
 
 
 class GoingOn(unittest.TestCase):
@@ -658,6 +721,12 @@ class GoingOn(unittest.TestCase):
         for version in ["marked", "vowels", "bare"]:
             self.assert_gives(sheet, version, ALEF, sizes, f"a?{ALEF}?? ?")
         self.assert_gives(sheet, "search", ALEF, sizes, "2-4\n")
+
+    def test_a_bad_byte_parts_a_word(self):
+        sheet = "של".encode() + b"\xff" + "ום".encode()
+        self.assert_gives(sheet, "search", "של", [1], "0-4\n")
+        self.assert_gives(sheet, "wide", "של", [1], "0-7\n")
+        self.assert_gives(sheet, "search", "שלום", [1], "")
 
     # Stray, overlong, surrogate, too high and cut off, and then valid characters of each size.
     DAMAGES = [bytes.fromhex(each) for each in "ff 80 c080 e08080 f08f8080 eda080 f4908080 d7 e282 f09f98".split()]
