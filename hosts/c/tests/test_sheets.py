@@ -1,108 +1,19 @@
 """Runs the built C callers, whose paths are in SHEETS and GOING_ON."""
-import bisect
 import itertools
 import os
 import pathlib
 import pty
 import random
 import re
-import string
 import subprocess
 import unicodedata
 import unittest
 
-BET, SHIN, LAMED, VAV, FINAL_MEM = "בשלום"
-ALEF, YOD, SAMEKH = "איס"
-PATAH, QAMATS, HOLAM, DAGESH, SHIN_DOT, ETNAHTA = "\u05b7\u05b8\u05b9\u05bc\u05c1\u0591"
-HIRIQ, SEGOL, QAMATS_QATAN, MAQAF, PASEQ = "\u05b4\u05b6\u05c7\u05be\u05c0"
-
-SHALOM = SHIN + QAMATS + SHIN_DOT + LAMED + VAV + HOLAM + FINAL_MEM
-SHALOM_TYPED = SHIN + SHIN_DOT + QAMATS + LAMED + ETNAHTA + VAV + HOLAM + FINAL_MEM
-SHALOM_COMBINED = "\ufb2a" + QAMATS + LAMED + "\ufb4b" + FINAL_MEM
-ALEIKHEM = "\u05e2\u05b2\u05dc\u05b5\u05d9\u05db\u05b6\u05dd"
-
-# One of each kind.
-COMMANDS = [each.split() for each in ["print bare", "find bare a", "search whole a", "search whole a 2", "check"]]
-
-
-def run_sheets(args, stdout=subprocess.PIPE, timeout=120, **stdin):
-    """Returns the exit code, and all that was printed."""
-    done = subprocess.run([os.environ["SHEETS"], *args], stdout=stdout, stderr=subprocess.PIPE, timeout=timeout, **stdin)
-    return done.returncode, ((done.stdout or b"") + done.stderr).decode()
-
-
-def sheets(sheet, *args):
-    """Runs it on a sheet that's given as text or as bytes."""
-    return run_sheets(args, input=sheet.encode() if isinstance(sheet, str) else sheet)
-
-
-def characters(*ranges):
-    return [chr(code) for first, last in ranges for code in range(first, last + 1)]
-
-
-# Unicode's mandatory line breaks.
-LINE_BREAKS = {*"\n\v\f\r\x85", *(c for c in characters((0, 0xFFFF)) if unicodedata.category(c) in ("Zl", "Zp"))}
-AS_SPACES = dict.fromkeys(map(ord, LINE_BREAKS), " ")
-
-
-def shown(data, start, end):
-    """How `search` prints these bytes of a sheet."""
-    return data[start:end].decode().translate(AS_SPACES)
-
-
-def is_mark(c):
-    return unicodedata.category(c).startswith("M")
-
-
-def can_mark_hebrew(c):
-    """Whether it's a mark of Hebrew's own, or one that belongs to no script."""
-    scripts = ("COMBINING CYRILLIC", "COMBINING DEVANAGARI", "COMBINING KATAKANA")
-    name = unicodedata.name(c, "")
-    return is_mark(c) and name.startswith(("HEBREW", "COMBINING", "VARIATION")) and not name.startswith(scripts)
-
-
-def is_invisible(c):
-    """Whether it only steers how the text around it is laid out. That leaves out the zero-width
-    space, which parts words, and the format characters that are drawn or set off other text."""
-    name = unicodedata.name(c, "")
-    if name.startswith(("ARABIC", "SYRIAC")):
-        return name == "ARABIC LETTER MARK"
-    others = ("ZERO WIDTH SPACE", "MONGOLIAN VOWEL SEPARATOR", "INTERLINEAR ANNOTATION")
-    return unicodedata.category(c) == "Cf" and not name.startswith(others)
-
-
-def is_shaped_like_a_hebrew_letter(c):
-    """Whether it's named for one, whatever category Unicode gives it."""
-    letters = {unicodedata.name(letter).split()[-1] for letter in characters((0x5D0, 0x5EA))}
-    words = unicodedata.name(c, "").split()
-    return "HEBREW" in words and not is_mark(c) and not letters.isdisjoint(words)
-
-
-def is_vowel(c):
-    name = unicodedata.name(c)
-    return name.startswith("HEBREW POINT") and "METEG" not in name
-
-
-def named_parts(ligature):
-    """Reads its parts from its name, such as HEBREW LIGATURE YIDDISH DOUBLE VAV."""
-    words = re.sub(r"DOUBLE (\w+)", r"\1 \1", unicodedata.name(ligature)).split()
-    names = (word for word in words if word not in ("HEBREW", "LIGATURE", "YIDDISH"))
-    return "".join(PATAH if name == "PATAH" else unicodedata.lookup(f"HEBREW LETTER {name}") for name in names)
-
-
-# Unicode doesn't decompose them all.
-LIGATURES = {
-    ord(c): named_parts(c) for c in characters((0, 0xFFFF))
-    if unicodedata.name(c, "").startswith("HEBREW LIGATURE")}
-
-
-def decompositions(chars, known):
-    """Returns the parts of each combined character that's built on a known one. Hebrew's ligatures
-    count too, and so do its wide letters, though Unicode only calls those compatible."""
-    spelled = (
-        (c, unicodedata.normalize("NFKD" if "\ufb1d" <= c <= "\ufb4f" else "NFD", c.translate(LIGATURES)))
-        for c in chars)
-    return {c: parts for c, parts in spelled if parts != c and parts[0] in known}
+import search_model
+from expected_tables import (
+    ALL, GAPS, GROUPS, JOINERS, LATIN, LETTERS, LIGATURES, MARKS, PARTS, characters, is_invisible, is_mark, is_vowel)
+from hebrew import *
+from run import AS_SPACES, COMMANDS, ranges_found, run_sheets, sheets, shown
 
 
 class Commands(unittest.TestCase):
@@ -429,16 +340,6 @@ class AgainstPython(unittest.TestCase):
 class SampleTables(unittest.TestCase):
     """Tries every character of Unicode, so that no entry can be missing, wrong or extra."""
 
-    MARKS = {c for c in characters((0, 0xFFFF)) if can_mark_hebrew(c)}
-    JOINERS = {c for c in characters((0, 0xFFFF)) if is_invisible(c)} | {unicodedata.lookup(name) for name in [
-        "COMBINING GRAPHEME JOINER", "COMBINING ENCLOSING KEYCAP",
-        *(f"VARIATION SELECTOR-{n}" for n in range(1, 17))]}
-    ALL = characters((0, 0xD7FF), (0xE000, 0x10FFFF))
-    LATIN = {c for c in ALL if c.isalpha() and unicodedata.name(c, "").startswith("LATIN")}
-    LETTERS = LATIN | {unicodedata.lookup("DOTTED CIRCLE")} | {
-        c for c in characters((0x590, 0x5FF)) if is_shaped_like_a_hebrew_letter(c)}
-    PARTS = decompositions(ALL, LETTERS | MARKS)
-
     def assert_prints(self, version, pieces, expected):
         """Names the first piece that comes out wrong. They have spaces between them."""
         code, printed = sheets(" ".join(pieces), "print", version)
@@ -448,9 +349,9 @@ class SampleTables(unittest.TestCase):
                 self.fail(f"{version} has {got!a} for {piece!a}, and not {wanted!a}")
 
     def test_what_each_version_keeps(self):
-        pieces = [c for c in self.ALL if c != " "]
-        marked = [self.PARTS.get(c, c) for c in pieces]
-        all_marks = self.MARKS | self.JOINERS
+        pieces = [c for c in ALL if c != " "]
+        marked = [PARTS.get(c, c) for c in pieces]
+        all_marks = MARKS | JOINERS
         accents = {c for c in all_marks if not is_vowel(c)}
         for version, dropped in [("marked", set()), ("vowels", accents), ("bare", all_marks)]:
             table = dict.fromkeys(map(ord, dropped))
@@ -461,134 +362,102 @@ class SampleTables(unittest.TestCase):
             return unicodedata.normalize("NFD", text)
 
         starting_with = {}
-        for c in self.ALL:
+        for c in ALL:
             starting_with.setdefault(nfd(c)[0], []).append(c)
 
         spellings = []
-        for parts in sorted(map(nfd, self.LATIN)):
+        for parts in sorted(map(nfd, LATIN)):
             marks = [c for mark in parts[1:] for c in starting_with[mark]]
             endings = ["".join(each) for size in range(len(parts)) for each in itertools.permutations(marks, size)]
             spellings += [c + ending for c in starting_with[parts[0]] for ending in endings if nfd(c + ending) == parts]
 
-        self.assertLess(self.LATIN, set(spellings))
+        self.assertLess(LATIN, set(spellings))
         self.assert_prints("marked", spellings, [nfd(each) for each in spellings])
         for version in ["vowels", "bare"]:
             self.assert_prints(version, spellings, [nfd(each)[0] for each in spellings])
         self.assertEqual(sheets(" ".join(spellings), "check"), (0, ""))
 
     def test_each_pair_of_marks_is_ordered_as_in_unicode(self):
-        marks = sorted(self.MARKS | self.JOINERS)
+        marks = sorted(MARKS | JOINERS)
         pairs = [a + b for a in marks for b in marks]
         self.assert_prints("marked", pairs, [unicodedata.normalize("NFD", pair) for pair in pairs])
 
     def stranded_after(self, before, after):
         """Returns the characters that give a stranded mark when they're put between these."""
         width = 12  # Each has as many bytes, so that an offset says which it is.
-        sheet = b"".join((before + c + after).encode().ljust(width) for c in self.ALL)
+        sheet = b"".join((before + c + after).encode().ljust(width) for c in ALL)
         lines = sheets(sheet, "check")[1].splitlines()
-        return {self.ALL[int(line.rpartition(" ")[2]) // width] for line in lines if "stranded" in line}
+        return {ALL[int(line.rpartition(" ")[2]) // width] for line in lines if "stranded" in line}
 
     def test_only_letters_carry_marks(self):
-        letters = self.LETTERS | {c for c in self.PARTS if c.isalpha()}
-        self.assertEqual(set(self.ALL) - self.stranded_after(" ", PATAH), letters)
+        letters = LETTERS | {c for c in PARTS if c.isalpha()}
+        self.assertEqual(set(ALL) - self.stranded_after(" ", PATAH), letters)
 
     def test_marks_are_reported_and_joiners_are_not(self):
-        self.assertEqual(self.stranded_after(" ", ""), self.MARKS - self.JOINERS)
+        self.assertEqual(self.stranded_after(" ", ""), MARKS - JOINERS)
 
 
 class SampleSearch(unittest.TestCase):
     """Searches with the sample gaps and groups, as NOTES.md lists them. The spaces come from Unicode."""
 
-    SPACES = {c for c in SampleTables.ALL if unicodedata.category(c) == "Zs"}
-    GAPS = SPACES | LINE_BREAKS | {*"\t\u200b-,.:;?!\u2026\u05c3", MAQAF, PASEQ, *characters((0x2010, 0x2015))}
-    GROUPS = ['\u05f4"\u201c\u201d', "\u05f3'\u2018\u2019", QAMATS + QAMATS_QATAN, HOLAM + "\u05ba",
-              *(c + c.lower() for c in string.ascii_uppercase)]
-
-    def ranges(self, sheet, scope, words):
-        code, printed = sheets(sheet, "search", scope, words)
-        found = [tuple(map(int, line.split(" ")[0].split("-"))) for line in printed.split("\n")[:-1]]
-        self.assertEqual(code, 0 if found else 1)
-        return found
-
     def test_every_character_that_is_a_gap_or_in_a_group(self):
         width = 12  # As in `stranded_after`.
-        sheet = b"".join(f"({BET}{c})".encode().ljust(width) for c in SampleTables.ALL)
+        sheet = b"".join(f"({BET}{c})".encode().ljust(width) for c in ALL)
 
         def found_by(c):
-            return {SampleTables.ALL[start // width] for start, _ in self.ranges(sheet, "anywhere", f"({BET}{c})")}
+            return {ALL[start // width] for start, _ in ranges_found(sheet, "anywhere", f"({BET}{c})")}
 
-        self.assertEqual(found_by(" "), self.GAPS)
-        for group in self.GROUPS:
-            combined = {c for c, parts in SampleTables.PARTS.items() if parts[0] in group}
+        self.assertEqual(found_by(" "), GAPS)
+        for group in GROUPS:
+            combined = {c for c, parts in PARTS.items() if parts[0] in group}
             self.assertEqual(found_by(group[-1]), set(group) | combined)
 
     def test_each_line_break_and_no_other_character_is_printed_as_a_space(self):
-        pieces = [f"{BET}(){c}(" for c in SampleTables.ALL]
+        pieces = [f"{BET}(){c}(" for c in ALL]
         code, printed = sheets("".join(piece + "    " for piece in pieces), "search", "anywhere", f"{BET}()", "5")
         rows = printed.split("\n")[:-1]
         self.assertEqual((code, len(rows)), (0, len(pieces)))
         for row, piece in zip(rows, pieces):
             self.assertIn(piece.translate(AS_SPACES), row)
 
-        for gap in self.GAPS:
+        for gap in GAPS:
             sheet = f"a{gap}{gap}b"
             span, text = f"0-{len(sheet.encode())}", sheet.translate(AS_SPACES)
             self.assertEqual(sheets(sheet, "search", "whole", "a b"), (0, f"{span} {text}\n"))
             self.assertEqual(sheets(sheet, "search", "whole", "a b", "0"), (0, f"{span} {span} {text}\n"))
 
-    def items(self, text):
-        """Returns each letter or other character as [itself, its marks, its cluster's range]."""
-        items, cluster, offset = [], [0, 0], 0
-        for original in text:
-            parts = [next((group[0] for group in self.GROUPS if c in group), c)
-                     for c in SampleTables.PARTS.get(original, original)]
-            if not is_mark(parts[0]) and parts[0] not in SampleTables.JOINERS:
-                cluster = [offset, offset]
-            cluster[1] = offset = offset + len(original.encode())
-            for c in (c for c in parts if c not in SampleTables.JOINERS):
-                if not is_mark(c):
-                    items.append([" " if c in self.GAPS else c, set(), cluster])
-                elif items and items[-1][0] in SampleTables.LETTERS:
-                    items[-1][1].add(c)
-        return items
 
-    def test_random_text(self):
-        """A regular expression finds the letters, and then their marks are compared."""
-        rng = random.Random(5)
-        chars = [*f"{ALEF}{LAMED}{VAV}hH\u1e24\ufb4f\u05f0\ufb4b\u05f4\"( \n{MAQAF}\u200f",
-                 PATAH, QAMATS, QAMATS_QATAN, HOLAM, "\u05ba", ETNAHTA]
+class AgainstTheModel(unittest.TestCase):
+    def assert_agrees(self, rng, chars):
         sheet = "".join(rng.choices(chars, k=30_000))
-        items = self.items(sheet)
-        letters = "".join(item[0] for item in items)
+        model = search_model.Sheet(sheet)
         for scope in ["anywhere", "whole"] * 40:
             at = rng.randrange(len(sheet))
             words = sheet[at:at + rng.randrange(1, 7)]
-            wanted = self.items(words)
-            pattern = " +".join(map(re.escape, "".join(item[0] for item in wanted).split()))
-            if not pattern:
+            expected = model.matches(scope, words)
+            if expected is None:
                 self.assertEqual(sheets(sheet, "search", scope, words), (2, "nothing to search for\n"))
-                continue
+            else:
+                self.assertTrue(ranges_found(sheet, scope, words) == expected, f"{scope} {words!a}")
 
-            expected = set()
-            for start, end in (match.span(1) for match in re.finditer(f"(?=({pattern}))", letters)):
-                pairs = zip(*([item for item in each if item[0] != " "] for each in (wanted, items[start:end])))
-                beside = letters[start - 1:start] + letters[end:end + 1]
-                if all(a[1] <= b[1] for a, b in pairs) and (scope == "anywhere" or SampleTables.LETTERS.isdisjoint(beside)):
-                    expected.add((items[start][2][0], items[end - 1][2][1]))
-            self.assertTrue(self.ranges(sheet, scope, words) == sorted(expected), f"{scope} {words!a}")
+    def test_random_text(self):
+        chars = [*f"{ALEF}{LAMED}{VAV}hH\u1e24\ufb4f\u05f0\ufb4b\u05f4\"( \n{MAQAF}\u200f",
+                 PATAH, QAMATS, QAMATS_QATAN, HOLAM, "\u05ba", ETNAHTA]
+        self.assert_agrees(random.Random(5), chars)
+
+    def test_random_numbers(self):
+        self.assert_agrees(random.Random(8), f"0119\u0665{ALEF}(: \u200f{PATAH}")
 
     def test_random_text_with_a_margin(self):
         rng = random.Random(6)
         chars = [*f"{ALEF}{VAV}h\u1e24\u05f0\ufb4b😀 \r\n\f\x85\u2029{MAQAF}\u200f", PATAH, HOLAM, ETNAHTA]
         sheet = PATAH + "".join(rng.choices(chars, k=30_000))
-        edges = sorted({0, *(offset for item in self.items(sheet) for offset in item[2])})
-        data = sheet.encode()
+        model, data = search_model.Sheet(sheet), sheet.encode()
         for margin, scope, words in itertools.product(
                 [*range(9), 50, 999, 1000], ["anywhere", "whole"], [VAV + VAV, f"h {ALEF}"]):
             lines = []
-            for start, end in self.ranges(sheet, scope, words):
-                low = edges[bisect.bisect_left(edges, start - margin)]
-                high = edges[bisect.bisect_right(edges, end + margin) - 1]
+            for start, end in ranges_found(sheet, scope, words):
+                low, high = model.widened(start, end, margin)
                 lines.append(f"{start}-{end} {low}-{high} {shown(data, low, high)}\n")
             printed = sheets(sheet, "search", scope, words, str(margin))
             self.assertTrue(printed == (0, "".join(lines)), f"{scope} {words!a} {margin}")
