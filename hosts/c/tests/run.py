@@ -1,6 +1,7 @@
 """Runs the built `sheets`, whose path is in SHEETS."""
 import os
 import subprocess
+import unittest
 
 from expected_tables import LINE_BREAKS
 
@@ -33,3 +34,10 @@ def ranges_found(sheet, scope, words):
     found = [tuple(map(int, line.split(" ")[0].split("-"))) for line in printed.split("\n")[:-1]]
     assert code == (0 if found else 1), f"it exited with {code}"
     return found
+
+
+class SearchCase(unittest.TestCase):
+    def assert_finds(self, sheet, words, ranges, scope="anywhere"):
+        """The ranges are written as they're printed, with spaces between them."""
+        lines = (f"{each} {shown(sheet.encode(), *map(int, each.split('-')))}\n" for each in ranges.split())
+        self.assertEqual(sheets(sheet, "search", scope, words), (0 if ranges else 1, "".join(lines)))

@@ -1,4 +1,4 @@
-// Goes on after bad UTF-8 as README.md says to, for test_sheets.py. It prints a version of the sheet,
+// Goes on after bad UTF-8 as README.md says to, for test_mender.py. It prints a version of the sheet,
 // or the ranges of a whole search with no margin or with one of 3 bytes.
 //
 // usage: test_going_on marked|vowels|bare|search|wide WORDS CHUNK_SIZE... < SHEET
