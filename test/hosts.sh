@@ -8,9 +8,9 @@ build() {
 
 stet build --lib c niqqud.stet -o dist/c
 build -o dist/sheets -O2 hosts/c/sheets.c
-build -o dist/test_going_on -O2 hosts/c/tests/test_going_on.c
+build -o dist/mender_driver -O2 hosts/c/tests/mender_driver.c
 build -o dist/test_api -g -fsanitize=address,undefined -fno-sanitize-recover=all \
   hosts/c/tests/test_api.c dist/c/niqqud_rt.c
 
 dist/test_api
-SHEETS=dist/sheets GOING_ON=dist/test_going_on python3 -B -m unittest discover hosts/c/tests
+SHEETS=dist/sheets MENDER_DRIVER=dist/mender_driver python3 -B -m unittest discover hosts/c/tests
