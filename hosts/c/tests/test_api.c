@@ -5,8 +5,8 @@
 #include <string.h>
 #include "hebrew_tables.h"
 
-static niqqud_OutputOrBadUtf8 push(niqqud_Normalizer *normalizer, const char *chunk) {
-  return niqqud_Normalizer_push(normalizer, (niqqud_Bytes){(const uint8_t *)chunk, strlen(chunk)});
+static niqqud_Bytes bytes_of(const char *text) {
+  return (niqqud_Bytes){(const uint8_t *)text, strlen(text)};
 }
 
 static void expect_marked(niqqud_OutputOrBadUtf8 result, const char *expected) {
@@ -32,23 +32,24 @@ static void test_the_callers_classes_are_copied_and_used(void) {
   assert(made.kind == niqqud_NormalizerOrBadTable_ok);
   memset(ranges, 0, sizeof ranges);
 
-  expect_marked(push(&made.ok, "\u05D1\u05B7\u05BC."), "\u05D1\u05BC\u05B7");
+  expect_marked(niqqud_Normalizer_push(&made.ok, bytes_of("\u05D1\u05B7\u05BC.")),
+                "\u05D1\u05BC\u05B7");
   niqqud_drop_Normalizer(&made.ok);
 }
 
 static void test_a_normalizer_survives_bad_utf8(void) {
   niqqud_NormalizerOrBadTable made = new_hebrew_normalizer();
   assert(made.kind == niqqud_NormalizerOrBadTable_ok);
-  expect_marked(push(&made.ok, "a\xD7"), "");
+  expect_marked(niqqud_Normalizer_push(&made.ok, bytes_of("a\xD7")), "");
   expect_marked(niqqud_Normalizer_push(&made.ok, (niqqud_Bytes){0}), "");
 
-  niqqud_OutputOrBadUtf8 refused = push(&made.ok, "b");
+  niqqud_OutputOrBadUtf8 refused = niqqud_Normalizer_push(&made.ok, bytes_of("b"));
   assert(refused.kind == niqqud_OutputOrBadUtf8_failed && refused.failed.offset == 1);
-  refused = push(&made.ok, "\xD7\x90\xE2\x82");
+  refused = niqqud_Normalizer_push(&made.ok, bytes_of("\xD7\x90\xE2\x82"));
   assert(refused.kind == niqqud_OutputOrBadUtf8_failed && refused.failed.offset == 1);
 
   niqqud_Normalizer_reset(&made.ok);
-  expect_marked(push(&made.ok, "b"), "");
+  expect_marked(niqqud_Normalizer_push(&made.ok, bytes_of("b")), "");
   expect_marked(niqqud_Normalizer_finish(&made.ok), "b");
   niqqud_drop_Normalizer(&made.ok);
 }
@@ -63,7 +64,7 @@ static void test_a_whole_book_can_be_one_chunk(void) {
 
   niqqud_NormalizerOrBadTable made = new_hebrew_normalizer();
   assert(made.kind == niqqud_NormalizerOrBadTable_ok);
-  expect_marked(push(&made.ok, book), expected);
+  expect_marked(niqqud_Normalizer_push(&made.ok, bytes_of(book)), expected);
   expect_marked(niqqud_Normalizer_finish(&made.ok), sorted);
   niqqud_drop_Normalizer(&made.ok);
   free(book);
@@ -74,10 +75,6 @@ static void test_a_span_needs_boundaries(void) {
   niqqud_SpanOrBadSpan mapped = niqqud_map_span((niqqud_BoundarySlice){0}, &(niqqud_Span){.end = 1},
                                                 niqqud_Version_bare, niqqud_Version_original);
   assert(mapped.kind == niqqud_SpanOrBadSpan_failed && mapped.failed == niqqud_BadSpan_outside);
-}
-
-static niqqud_Bytes bytes_of(const char *text) {
-  return (niqqud_Bytes){(const uint8_t *)text, strlen(text)};
 }
 
 static void expect_no_match(niqqud_SpanListOrBadUtf8 result) {
@@ -137,48 +134,6 @@ static void test_a_letter_is_refused_as_a_gap(void) {
   assert(made.failed.bad_table.code == 0x05D0);
 }
 
-static uint8_t *repeated(const char *piece, size_t size) {
-  uint8_t *sheet = malloc(size);
-  assert(sheet);
-  const size_t step = strlen(piece);
-  for (size_t at = 0; at < size; at += step) memcpy(sheet + at, piece, step);
-  return sheet;
-}
-
-// Searches a sheet that repeats `piece`, with a limit on memory that's far less than its size.
-static size_t count_matches(const char *words, const char *piece, size_t count, size_t chunk_size) {
-  const size_t size = count * strlen(piece);
-  uint8_t *sheet = repeated(piece, size);
-
-  static niqqud_Heap heap;
-  static niqqud_SearcherOrBadSearch made;
-  static niqqud_SpanListOrBadUtf8 pushed;
-  heap.limit = 1 << 20;
-  assert(niqqud_TRY(&heap, made = new_hebrew_searcher(bytes_of(words), niqqud_Scope_whole)) == niqqud_RETURNED);
-  assert(made.kind == niqqud_SearcherOrBadSearch_ok);
-
-  size_t matches = 0;
-  for (size_t at = 0; at < size; at += chunk_size) {
-    niqqud_Bytes chunk = {sheet + at, size - at < chunk_size ? size - at : chunk_size};
-    assert(niqqud_TRY(&heap, pushed = niqqud_Searcher_push(&made.ok, chunk)) == niqqud_RETURNED);
-    assert(pushed.kind == niqqud_SpanListOrBadUtf8_ok);
-    matches += pushed.ok.size;
-    assert(niqqud_TRY(&heap, niqqud_drop_SpanList(&pushed.ok)) == niqqud_RETURNED);
-  }
-
-  assert(niqqud_TRY(&heap, niqqud_drop_Searcher(&made.ok)) == niqqud_RETURNED);
-  free(sheet);
-  return matches;
-}
-
-static void test_a_searchs_memory_does_not_grow_with_the_sheet(void) {
-  const size_t count = 1000000;
-  assert(count_matches("ב ב", "\u05D1\u05BC\u05B7 ", count, 4099) == count - 1);
-  assert(count_matches("ב א", "\u05D1\u05BC\u05B7 ", count, 7 * count) == 0);
-  assert(count_matches("ב א", " \u05B7\u05BE", count, 4099) == 0);
-  assert(count_matches("ב א", "\u05B7\u034F", count, 4099) == 0);
-}
-
 // The plain searcher is dropped first, to show that the result doesn't need it.
 static niqqud_WideSearcherOrBadMargin new_wide_searcher(const char *words, int64_t margin) {
   niqqud_SearcherOrBadSearch plain = new_hebrew_searcher(bytes_of(words), niqqud_Scope_anywhere);
@@ -218,51 +173,84 @@ static void test_a_bad_margin_is_refused(void) {
   }
 }
 
-// As `count_matches`, with the largest margin.
-static size_t count_wide_matches(const char *words, const char *piece, size_t count, size_t chunk_size) {
-  const size_t size = count * strlen(piece);
-  uint8_t *sheet = repeated(piece, size);
-  niqqud_SearcherOrBadSearch plain = new_hebrew_searcher(bytes_of(words), niqqud_Scope_whole);
+static uint8_t *repeated(const char *piece, size_t size) {
+  uint8_t *sheet = malloc(size);
+  assert(sheet);
+  const size_t step = strlen(piece);
+  for (size_t at = 0; at < size; at += step) memcpy(sheet + at, piece, step);
+  return sheet;
+}
+
+// Makes a call with far less memory than the sheets below take. That's built on setjmp, so the
+// results are kept in static variables.
+static niqqud_Heap small_heap = {.limit = 1 << 20};
+#define IN_SMALL_HEAP(call) assert(niqqud_TRY(&small_heap, call) == niqqud_RETURNED)
+
+// Pushes a chunk to the wide searcher, or to the plain one if that's NULL, and returns how many
+// matches come out. An empty chunk finishes the sheet.
+static size_t count_in_chunk(niqqud_Searcher *plain, niqqud_WideSearcher *wide, niqqud_Bytes chunk) {
+  static size_t count;
+  if (wide) {
+    static niqqud_WideMatchListOrBadUtf8 found;
+    if (chunk.size > 0) IN_SMALL_HEAP(found = niqqud_WideSearcher_push(wide, chunk));
+    else IN_SMALL_HEAP(found = niqqud_WideSearcher_finish(wide));
+    assert(found.kind == niqqud_WideMatchListOrBadUtf8_ok);
+    count = found.ok.size;
+    IN_SMALL_HEAP(niqqud_drop_WideMatchList(&found.ok));
+  } else {
+    static niqqud_SpanListOrBadUtf8 found;
+    if (chunk.size > 0) IN_SMALL_HEAP(found = niqqud_Searcher_push(plain, chunk));
+    else IN_SMALL_HEAP(found = niqqud_Searcher_finish(plain));
+    assert(found.kind == niqqud_SpanListOrBadUtf8_ok);
+    count = found.ok.size;
+    IN_SMALL_HEAP(niqqud_drop_SpanList(&found.ok));
+  }
+  return count;
+}
+
+enum { NO_MARGIN = -1 };
+
+// Searches a sheet that repeats `piece`, in the small heap.
+static size_t count_matches(const char *words, int margin, const char *piece, size_t count,
+                            size_t chunk_size) {
+  static niqqud_SearcherOrBadSearch plain;
+  IN_SMALL_HEAP(plain = new_hebrew_searcher(bytes_of(words), niqqud_Scope_whole));
   assert(plain.kind == niqqud_SearcherOrBadSearch_ok);
 
-  static niqqud_Heap heap;
   static niqqud_WideSearcherOrBadMargin made;
-  static niqqud_WideMatchListOrBadUtf8 pushed;
-  heap.limit = 1 << 20;
-  assert(niqqud_TRY(&heap, made = niqqud_WideSearcher_new(&plain.ok, niqqud_max_margin)) == niqqud_RETURNED);
-  assert(made.kind == niqqud_WideSearcherOrBadMargin_ok);
+  if (margin != NO_MARGIN) {
+    IN_SMALL_HEAP(made = niqqud_WideSearcher_new(&plain.ok, margin));
+    assert(made.kind == niqqud_WideSearcherOrBadMargin_ok);
+  }
+  niqqud_WideSearcher *wide = margin == NO_MARGIN ? NULL : &made.ok;
 
+  const size_t size = count * strlen(piece);
+  uint8_t *sheet = repeated(piece, size);
   size_t matches = 0;
   for (size_t at = 0; at < size; at += chunk_size) {
     niqqud_Bytes chunk = {sheet + at, size - at < chunk_size ? size - at : chunk_size};
-    assert(niqqud_TRY(&heap, pushed = niqqud_WideSearcher_push(&made.ok, chunk)) == niqqud_RETURNED);
-    assert(pushed.kind == niqqud_WideMatchListOrBadUtf8_ok);
-    matches += pushed.ok.size;
-    assert(niqqud_TRY(&heap, niqqud_drop_WideMatchList(&pushed.ok)) == niqqud_RETURNED);
+    matches += count_in_chunk(&plain.ok, wide, chunk);
   }
+  matches += count_in_chunk(&plain.ok, wide, (niqqud_Bytes){0});
 
-  assert(niqqud_TRY(&heap, pushed = niqqud_WideSearcher_finish(&made.ok)) == niqqud_RETURNED);
-  assert(pushed.kind == niqqud_WideMatchListOrBadUtf8_ok);
-  matches += pushed.ok.size;
-  assert(niqqud_TRY(&heap, niqqud_drop_WideMatchList(&pushed.ok)) == niqqud_RETURNED);
-  assert(niqqud_TRY(&heap, niqqud_drop_WideSearcher(&made.ok)) == niqqud_RETURNED);
-  niqqud_drop_Searcher(&plain.ok);
+  if (wide) IN_SMALL_HEAP(niqqud_drop_WideSearcher(wide));
+  IN_SMALL_HEAP(niqqud_drop_Searcher(&plain.ok));
   free(sheet);
   return matches;
 }
 
-static void test_a_margins_memory_does_not_grow_with_the_sheet(void) {
+static void test_a_searchs_memory_does_not_grow_with_the_sheet(int margin) {
   const size_t count = 1000000;
-  assert(count_wide_matches("ב ב", "\u05D1\u05BC\u05B7 ", count, 4099) == count - 1);
-  assert(count_wide_matches("ב א", "\u05D1\u05BC\u05B7 ", count, 7 * count) == 0);
-  assert(count_wide_matches("ב א", " \u05B7\u05BE", count, 4099) == 0);
-  assert(count_wide_matches("ב א", "\u05B7\u034F", count, 4099) == 0);
+  assert(count_matches("ב ב", margin, "\u05D1\u05BC\u05B7 ", count, 4099) == count - 1);
+  assert(count_matches("ב א", margin, "\u05D1\u05BC\u05B7 ", count, 7 * count) == 0);
+  assert(count_matches("ב א", margin, " \u05B7\u05BE", count, 4099) == 0);
+  assert(count_matches("ב א", margin, "\u05B7\u034F", count, 4099) == 0);
 
   // Here each match is longer than the limit, and has a cluster at every byte.
   char *piece = (char *)repeated(" ", 2 * count + 1);
   piece[0] = 'a';
   piece[2 * count] = '\0';
-  assert(count_wide_matches("a a", piece, 3, 4099) == 2);
+  assert(count_matches("a a", margin, piece, 3, 4099) == 2);
   free(piece);
 }
 
@@ -275,8 +263,8 @@ int main(void) {
   test_matches_come_as_the_sheet_is_pushed();
   test_a_searcher_survives_bad_utf8();
   test_a_letter_is_refused_as_a_gap();
-  test_a_searchs_memory_does_not_grow_with_the_sheet();
   test_wide_matches_come_as_the_sheet_is_pushed();
   test_a_bad_margin_is_refused();
-  test_a_margins_memory_does_not_grow_with_the_sheet();
+  test_a_searchs_memory_does_not_grow_with_the_sheet(NO_MARGIN);
+  test_a_searchs_memory_does_not_grow_with_the_sheet(niqqud_max_margin);
 }
