@@ -2,7 +2,7 @@
 // text.
 
 import random
-import ./alphabet as search_alphabet { Group }
+import ./alphabet { Group }
 import ./clusters { Output }
 import ./findings { Finding }
 import ./margins { WideMatch }
@@ -13,7 +13,7 @@ import ./search { Scope }
 import ./tables { CodeRange, Decomposition, Role }
 
 // With few characters and classes, marks often tie and repeat. The last is in no range.
-const alphabet: [Char; 11] = [
+const characters: [Char; 11] = [
   '0', '9', 'a', 'b', 'c', 'd', 'א', '\u{5B7}', '\u{5BC}', '\u{800}', '😀',
 ]
 
@@ -35,10 +35,10 @@ type Model { roles: Map<Char, Role>, parts: Map<Char, List<Char>> }
 // A character only decomposes into earlier ones, so there's never a cycle.
 fn random_model(edit rng: random.Rng) -> Model {
   var model = Model { roles: Map(), parts: Map() }
-  for at, c in alphabet {
-    if at < alphabet.size - 1 { model.roles[c] = roles[rng.below(roles.size)] }
+  for at, c in characters {
+    if at < characters.size - 1 { model.roles[c] = roles[rng.below(roles.size)] }
     if at > 0 and rng.below(4) == 0 {
-      model.parts[c] = random_chars(edit rng, 1 + rng.below(3), alphabet[..at])
+      model.parts[c] = random_chars(edit rng, 1 + rng.below(3), characters[..at])
     }
   }
 
@@ -53,11 +53,16 @@ fn random_chars(edit rng: random.Rng, count: Int, choices: [Char]) -> List<Char>
 
 fn text_of(chars: [Char]) -> Text { chars.map(c => "{c}").join("") }
 
-fn Model.normalizer(self) -> Normalizer {
+fn codes_of(chars: [Char]) -> List<u32> { chars.map(c => u32(c)) }
+
+// Passes on its tables in the form that the library takes.
+fn Model.with_tables<T: Owned, E>(self, make: fn([CodeRange], [Decomposition]) -> T fails E) -> T {
   ranges = @roles.map((c, role) => CodeRange { first: u32(c), last: u32(c), role })
-  codes = @parts.map((c, parts) => (u32(c), parts.map(part => u32(part))))
-  Normalizer.new(ranges, codes.map(each => Decomposition { code: each.0, parts: each.1 }))
+  codes = @parts.map((c, parts) => (u32(c), codes_of(parts)))
+  make(ranges, codes.map(each => Decomposition { code: each.0, parts: each.1 }))
 }
+
+fn Model.normalizer(self) -> Normalizer { @with_tables(Normalizer.new) }
 
 fn Model.role(self, c: Char) -> Role { @roles.get(c) else :other }
 fn Model.is_base(self, c: Char) -> Bool { @role(c) is :letter | :other }
@@ -152,7 +157,7 @@ test "the library agrees with the model, however the text is cut" (seed: u32) {
   model = random_model(edit rng)
   var normalizer = model.normalizer()
   for _ in 0..3 {
-    chars = random_chars(edit rng, rng.below(14), alphabet)
+    chars = random_chars(edit rng, rng.below(14), characters)
     output = normalize(edit normalizer, text_of(chars), 1 + rng.below(12))
     expect output == model.output(chars)
 
@@ -170,7 +175,7 @@ test "the library agrees with the model, however the text is cut" (seed: u32) {
 test "normalizing a version again doesn't change it" (seed: u32) {
   var rng = random.new(seed)
   var normalizer = random_model(edit rng).normalizer()
-  once = normalize(edit normalizer, text_of(random_chars(edit rng, 40, alphabet)))
+  once = normalize(edit normalizer, text_of(random_chars(edit rng, 40, characters)))
   twice = normalize(edit normalizer, once.marked)
   expect twice.marked == once.marked and twice.vowels == once.vowels and twice.bare == once.bare
   expect normalize(edit normalizer, once.vowels).marked == once.vowels
@@ -207,7 +212,7 @@ fn kind_of(role: Role) -> Role {
 
 fn Model.random_lists(self, edit rng: random.Rng) -> Lists {
   var lists = Lists {}
-  for c in alphabet {
+  for c in characters {
     if @parts.has(c) or @role(c) is :joiner { continue }
     if @role(c) is :other and rng.below(2) == 0 {
       lists.gaps.push(c)
@@ -224,17 +229,11 @@ fn Model.random_lists(self, edit rng: random.Rng) -> Lists {
 }
 
 fn Model.searcher(self, lists: Lists, words: [Char], scope: Scope) -> Searcher {
-  ranges = @roles.map((c, role) => CodeRange { first: u32(c), last: u32(c), role })
-  codes = @parts.map((c, parts) => (u32(c), parts.map(part => u32(part))))
-  groups = lists.groups.map(group => group.map(c => u32(c)))
-  Searcher.new(
-    ranges,
-    codes.map(each => Decomposition { code: each.0, parts: each.1 }),
-    lists.gaps.map(c => u32(c)),
-    groups.map(group => Group { codes: group }),
-    text_of(words),
-    scope,
-  )
+  codes = lists.groups.map(codes_of)
+  groups = codes.map(group => Group { codes: group })
+  @with_tables((ranges, decompositions) => {
+    Searcher.new(ranges, decompositions, codes_of(lists.gaps), groups, text_of(words), scope)
+  })
 }
 
 fn Lists.are_alike(self, a: Char, b: Char) -> Bool {
@@ -321,30 +320,58 @@ fn random_words(edit rng: random.Rng, sheet: [Char]) -> List<Char> {
   var words = List<Char>()
   for c in sheet[rng.below(sheet.size)..].first_items(1 + rng.below(7)) {
     if rng.below(8) > 0 { words.push(c) }
-    if rng.below(8) == 0 { words += random_chars(edit rng, 1, alphabet) }
+    if rng.below(8) == 0 { words += random_chars(edit rng, 1, characters) }
   }
 
   words
 }
 
+// One search that's drawn at random.
+type Case { model: Model, lists: Lists, sheet: List<Char>, words: List<Char> }
+
+// Its sheet has up to `max_size` characters, which are drawn from `choices`.
+fn Case.new(edit rng: random.Rng, take model: Model, choices: [Char], max_size: Int) -> Case {
+  lists = model.random_lists(edit rng)
+  sheet = random_chars(edit rng, 1 + rng.below(max_size), choices)
+  words = random_words(edit rng, sheet)
+  Case { model, lists, sheet, words }
+}
+
+fn random_case(edit rng: random.Rng) -> Case {
+  model = random_model(edit rng)
+  choices = random_chars(edit rng, 2 + rng.below(8), characters)
+  Case.new(edit rng, model, choices, max_size: 30)
+}
+
+fn Case.has_nothing_to_match(self) -> Bool {
+  @model.items(@words).all(item => @lists.gaps.has(item.c))
+}
+
+fn Case.searcher(self, scope: Scope) -> Searcher { @model.searcher(@lists, @words, scope) }
+
+fn Case.matches_in(self, sheet: [Char], scope: Scope) -> List<Span> {
+  @model.matches(@lists, @words, sheet, scope)
+}
+
+// The words serve as a second sheet for the same searcher.
+fn expect_same_matches(edit rng: random.Rng, case: Case, scope: Scope) {
+  if case.has_nothing_to_match() {
+    expect case.searcher(scope) fails :nothing_to_search_for
+    return
+  }
+
+  var searcher = case.searcher(scope)
+  for chars in [case.sheet[..], case.words[..]] {
+    expect search_all(edit searcher, text_of(chars), 1 + rng.below(12))
+      == case.matches_in(chars, scope)
+  }
+}
+
 test "a search agrees with the model, however the sheet is cut" (seed: u32, scope: Scope) {
   var rng = random.new(seed)
   for _ in 0..5 {
-    model = random_model(edit rng)
-    lists = model.random_lists(edit rng)
-    choices = random_chars(edit rng, 2 + rng.below(8), alphabet)
-    sheet = random_chars(edit rng, 1 + rng.below(30), choices)
-    words = random_words(edit rng, sheet)
-    if model.items(words).all(item => lists.gaps.has(item.c)) {
-      expect model.searcher(lists, words, scope) fails :nothing_to_search_for
-      continue
-    }
-
-    var searcher = model.searcher(lists, words, scope)
-    for chars in [sheet[..], words[..]] {
-      expect search_all(edit searcher, text_of(chars), 1 + rng.below(12))
-        == model.matches(lists, words, chars, scope)
-    }
+    case = random_case(edit rng)
+    expect_same_matches(edit rng, case, scope)
   }
 }
 
@@ -359,15 +386,9 @@ test "a whole search of numbers agrees with the model, whatever the tables say o
       model.roles[digit] = if rng.below(5) == 0 { :letter } else { :other }
     }
 
-    lists = model.random_lists(edit rng)
-    choices = random_chars(edit rng, 1 + rng.below(4), alphabet) + ['0', '9']
-    sheet = random_chars(edit rng, 1 + rng.below(20), choices)
-    words = random_words(edit rng, sheet)
-    if model.items(words).all(item => lists.gaps.has(item.c)) { continue }
-
-    var searcher = model.searcher(lists, words, :whole)
-    expect search_all(edit searcher, text_of(sheet), 1 + rng.below(12))
-      == model.matches(lists, words, sheet, :whole)
+    choices = random_chars(edit rng, 1 + rng.below(4), characters) + ['0', '9']
+    case = Case.new(edit rng, model, choices, max_size: 20)
+    expect_same_matches(edit rng, case, :whole)
   }
 }
 
@@ -385,20 +406,15 @@ test "a search with a margin agrees with the model, however the sheet is cut" (
 ) {
   var rng = random.new(seed)
   for _ in 0..5 {
-    model = random_model(edit rng)
-    lists = model.random_lists(edit rng)
-    choices = random_chars(edit rng, 2 + rng.below(8), alphabet)
-    sheet = random_chars(edit rng, 1 + rng.below(30), choices)
-    words = random_words(edit rng, sheet)
-    if model.items(words).all(item => lists.gaps.has(item.c)) { continue }
+    case = random_case(edit rng)
+    if case.has_nothing_to_match() { continue }
 
     margin = if rng.below(8) == 0 { rng.below(1001) } else { rng.below(16) }
-    var searcher = WideSearcher.new(model.searcher(lists, words, scope), margin)
-    for chars in [sheet[..], words[..]] {
-      boundaries = model.output(chars).boundaries
+    var searcher = WideSearcher.new(case.searcher(scope), margin)
+    for chars in [case.sheet[..], case.words[..]] {
+      boundaries = case.model.output(chars).boundaries
       expect search_widely(edit searcher, text_of(chars), 1 + rng.below(12))
-        == model.matches(lists, words, chars, scope)
-          .map(range => widened(range, boundaries, margin))
+        == case.matches_in(chars, scope).map(range => widened(range, boundaries, margin))
     }
   }
 }
