@@ -6,12 +6,10 @@ part proofs/clusters
 import ./findings { Finding, Inspector }
 import ./mistakes { findings_in, listed, mistakes_from, placed }
 import ./offsets { Boundary, Span, Version, advanced }
-import ./ordering { canonical, order_marks }
+import ./ordering { order_marks }
 import ./tables { Tables, is_accent, is_mark }
 import ./utf8 { size_of }
-import ./versions {
-  cluster_starts, comes_after, ended, is_base, is_base_or_vowel, is_edge, lie_at, version_of,
-}
+import ./versions { cluster_starts, comes_after, ended, is_edge, lie_at, version_of }
 
 // The next piece of the results. Join the pieces in order to get those of the whole text. Offsets
 // count from the start of that text, and not of the piece.

@@ -3,7 +3,7 @@
 part proofs/margins
 
 import ./alphabet { Alphabet }
-import ./matches { Range, as_ranges, found_in, found_so_far, is_between_clusters }
+import ./matches { Range, found_in, found_so_far, is_between_clusters }
 import ./offsets { Span }
 import ./search { Query, Scan }
 import ./utf8 { size_of }

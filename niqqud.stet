@@ -1,4 +1,5 @@
-// Puts the combining marks of streaming text in a consistent order.
+// The library that C calls. It normalizes streaming text here, searches it in searcher.stet and
+// wide_searcher.stet, and mends its UTF-8 in mender.stet. offsets.stet maps ranges.
 
 part searcher, wide_searcher, mender, proofs/niqqud, proofs/highlighting, proofs/searcher
 part proofs/wide_searcher, proofs/mender
@@ -19,7 +20,7 @@ import ./utf8 {
   Rest, begins_utf8, chars_join, chars_of, cuts_a_character, is_mended, mend, is_left_over,
   lists_its_chars, size_of, stops_being_utf8, valid_size, whole_chars,
 }
-import ./versions { cluster_starts, comes_after, edges, ended, is_edge, lie_at, version_of }
+import ./versions { cluster_starts, edges, ended, is_edge, lie_at, version_of }
 import ./wide_ranges { are_settled, is_widest, ranges_of }
 
 // The character that starts at this offset in the original is malformed or cut off.

@@ -7,7 +7,7 @@ import ./alphabet { Alphabet }
 import ./margins { WideMatch }
 import ./matches { Range, is_between_clusters }
 import ./utf8 { chars_of, size_of }
-import ./versions { ended, is_edge }
+import ./versions { ended }
 
 // The matches without their wide ranges.
 pub spec fn ranges_of(found: [WideMatch]) -> [Range] {

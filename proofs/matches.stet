@@ -16,15 +16,6 @@ pub proof fn last_cluster_ends(sheet: [Char], alphabet: Alphabet) {
     size_of(sheet),
     alphabet,
   )
-
-  before = ended(sheet, alphabet.tables)
-  if not sheet.is_empty() {
-    prove every at in 0..settled_in(sheet, alphabet) {
-      cluster_of(sheet, at, alphabet).end < size_of(sheet)
-    } by {
-      lies_inside(before, at, alphabet)
-    }
-  }
 }
 
 pub proof fn lies_inside(sheet: [Char], index: Int, alphabet: Alphabet) {

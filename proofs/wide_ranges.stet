@@ -16,7 +16,6 @@ pub proof fn last_edges(sheet: [Char], alphabet: Alphabet) {
 
   before = ended(sheet, alphabet.tables)
   prove sheet[..before.size] == before and sheet[..sheet.size] == sheet
-  sizes_rise(sheet, before.size, sheet.size)
 }
 
 // More text changes no place before the end, nor the start of the sheet.
@@ -27,11 +26,6 @@ pub proof fn edges_stay(sheet: [Char], more: [Char], alphabet: Alphabet) {
         == is_between_clusters(offset, sheet, alphabet)
     }
   }
-}
-
-proof fn sizes_rise(sheet: [Char], a: Int, b: Int) {
-  require 0 <= a <= b <= sheet.size
-  claim 0 <= size_of(sheet[..a]) <= size_of(sheet[..b]) - (b - a)
 }
 
 // More text changes no wide range whose margin the sheet has gone past.
