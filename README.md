@@ -221,7 +221,7 @@ These hold for any tables and any text, however it's cut into chunks, once the p
 - **A wide range** contains its match, reaches no more than the margin beyond it on either side, and takes all the whole clusters that fit. It starts and ends between clusters, and its bytes are inside the sheet and are valid UTF-8.
 - **Every call ends, and none panics,** with one exception that's checked as it runs: an offset has to stay under 2^63. From C, a role, version or scope that isn't one of the header's constants aborts the process, unless the call is inside `niqqud_TRY`.
 
-versions.stet, mistakes.stet, matches.stet, wide_ranges.stet and `is_mended` in utf8.stet define the results, and proofs/ has the laws about them. The proofs stop at the Stet functions that C calls. They assume the claims of Stet's standard library, and that memory doesn't run out. They don't say how long a call takes, or that your tables are right for your language.
+versions.stet, mistakes.stet, matches.stet, wide_ranges.stet and utf8.stet define the results, and proofs/ has the laws about them. The proofs stop at the Stet functions that C calls. They assume the claims of Stet's standard library, and that memory doesn't run out. They don't say how long a call takes, or that your tables are right for your language.
 
 ## What's only tested
 - Which fault and code point are named when tables, gaps or groups are refused.

@@ -73,6 +73,16 @@ pub spec fn splits_a_number(units: [Unit], at: Int) -> Bool {
   0 < at < units.size and units[at - 1].ends_with_digit and units[at].starts_with_digit
 }
 
+// The characters from `start` to `end` are a digit with all the marks and joiners that follow it.
+spec fn is_a_digit(sheet: [Char], start: Int, end: Int, alphabet: Alphabet) -> Bool {
+  tables = alphabet.tables
+  0 <= start < end <= sheet.size
+    and is_edge(sheet, start, tables)
+    and is_edge(sheet, end, tables)
+    and tables.decomposed(sheet[start..end]).filter(c => is_base(c, tables)) is [digit]
+    and digit is '0'..='9'
+}
+
 // What there is to match in some words. The gaps at either end are dropped.
 pub spec fn wanted_in(words: [Char], alphabet: Alphabet) -> [Unit] {
   units = units_in(words, alphabet)
@@ -116,6 +126,13 @@ pub spec fn cluster_of(sheet: [Char], index: Int, alphabet: Alphabet) -> Range {
     cluster_of(before, index, alphabet)
   } else {
     Range { start: size_of(before), end: size_of(sheet) }
+  }
+}
+
+// This offset is at an end of the sheet, or before a character that begins with a base.
+pub spec fn is_between_clusters(offset: Int, sheet: [Char], alphabet: Alphabet) -> Bool {
+  any at in 0..sheet.size + 1 {
+    is_edge(sheet, at, alphabet.tables) and offset == size_of(sheet[..at])
   }
 }
 

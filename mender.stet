@@ -43,3 +43,28 @@ export fn Mender.finish(edit self) -> List<u8> {
 
   mend(replace(edit @partial, []))
 }
+
+// Returns the bytes with a `?` for each one that isn't part of a valid character.
+fn mend(bytes: [u8]) -> List<u8> {
+  claim is_mended(result, bytes) and is_utf8(result)
+
+  var mended = copy bytes, at = 0
+  while at < bytes.size {
+    invariant 0 <= at <= bytes.size and mended.size == bytes.size and mended[at..] == bytes[at..]
+    invariant not cuts_a_character(bytes, at) and is_utf8(mended[..at])
+    invariant every i in 0..at {
+      mended[i] == if is_in_a_character(bytes, i) { bytes[i] } else { '?' }
+    }
+
+    decreases bytes.size - at
+
+    if bytes.decode_char(at) is some((_, size)) {
+      at += size
+    } else {
+      mended[at] = '?'
+      at += 1
+    }
+  }
+
+  mended
+}

@@ -30,7 +30,14 @@ pub spec fn findings_in(original: [Char], tables: Tables) -> [Expected] {
     + placed(mistakes_from(original, before.size, tables), size_of(before), size_of(original))
 }
 
-// The same without its cluster.
+// A finding without its offsets, which depend on how the text is spelled.
+pub spec data Report { problem: Problem, mark: Char }
+
+pub spec fn reported(original: [Char], tables: Tables) -> [Report] {
+  findings_in(original, tables).map(each => Report { problem: each.problem, mark: each.mark })
+}
+
+// A finding without its cluster.
 pub spec data Mistake { problem: Problem, mark: Char, offset: Int }
 
 // The findings for these mistakes, in the cluster that runs from `start` to `end`.

@@ -12,15 +12,17 @@ import ./margins { Margin, WideMatch, WideScan }
 import ./matches { are_the_matches, as_ranges, as_units, found_in, found_so_far, wanted_in }
 import ./mistakes { findings_in, listed }
 import ./offsets { Boundary, Span, Version, advanced, map_span }
-import ./ordering { canonical }
+import ./ordering
 import ./search { Query, Scan, Scope }
 import ./tables { BadTable, CodeRange, Decomposition, Tables, are_valid }
 import ./tokens { tokenize_words }
 import ./utf8 {
-  Rest, begins_utf8, chars_join, chars_of, cuts_a_character, is_mended, mend, is_left_over,
-  lists_its_chars, size_of, stops_being_utf8, valid_size, whole_chars,
+  Rest, begins_utf8, chars_join, chars_of, cuts_a_character, is_in_a_character, is_left_over,
+  is_mended, lists_its_chars, size_of, stops_being_utf8, valid_size, whole_chars,
 }
-import ./versions { cluster_starts, edges, ended, is_edge, lie_at, version_of }
+import ./versions {
+  canonical, cluster_starts, edges, ended, is_edge, is_mapped, lie_at, offset_of, version_of,
+}
 import ./wide_ranges { are_settled, is_widest, ranges_of }
 
 // The character that starts at this offset in the original is malformed or cut off.

@@ -3,30 +3,7 @@
 part proofs/ordering
 
 import ./tables { Tables }
-
-// The order that's wanted. Each mark in turn moves back past the marks of a higher class.
-pub spec fn canonical(chars: [Char], tables: Tables) -> [Char] {
-  claim result.size == chars.size
-
-  last = chars.last() else return []
-  earlier = canonical(chars[..chars.size - 1], tables)
-  at = landing(earlier, last, tables)
-  earlier[..at] + [last] + earlier[at..]
-}
-
-// Where `c` stops as it moves back from the end.
-pub spec fn landing(chars: [Char], c: Char, tables: Tables) -> Int {
-  claim 0 <= result <= chars.size
-  claim every i in result..chars.size { tables.class(chars[i]) > tables.class(c) > 0 }
-  claim result == 0 or not tables.class(chars[result - 1]) > tables.class(c) > 0
-
-  last = chars.last() else return 0
-  if tables.class(last) > tables.class(c) > 0 {
-    landing(chars[..chars.size - 1], c, tables)
-  } else {
-    chars.size
-  }
-}
+import ./versions { canonical, landing }
 
 // Sorts each run of marks that lies between two characters of class 0.
 pub fn order_marks(edit chars: [Char], tables: Tables) {

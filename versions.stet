@@ -1,10 +1,10 @@
-// Says what a whole text's versions and boundaries are, with no thought of chunks. Only claims use
-// this.
+// Says what a whole text's versions, boundaries and mapped ranges are, with no thought of chunks.
+// Only claims use this.
 
 part proofs/versions
 
-import ./offsets { Boundary, Version }
-import ./ordering { canonical }
+import ./offsets { Boundary, Span, Version }
+import ./ordering
 import ./tables { Tables, is_accent, is_mark }
 import ./utf8 { size_of }
 
@@ -15,6 +15,30 @@ pub spec fn version_of(original: [Char], version: Version, tables: Tables) -> [C
     :marked => canonical(parts, tables)
     :vowels => canonical(parts.filter(c => is_base_or_vowel(c, tables)), tables)
     :bare => parts.filter(c => is_base(c, tables))
+  }
+}
+
+// The order that's wanted. Each mark in turn moves back past the marks of a higher class.
+pub spec fn canonical(chars: [Char], tables: Tables) -> [Char] {
+  claim result.size == chars.size
+
+  last = chars.last() else return []
+  earlier = canonical(chars[..chars.size - 1], tables)
+  at = landing(earlier, last, tables)
+  earlier[..at] + [last] + earlier[at..]
+}
+
+// Where `c` stops as it moves back from the end.
+pub spec fn landing(chars: [Char], c: Char, tables: Tables) -> Int {
+  claim 0 <= result <= chars.size
+  claim every i in result..chars.size { tables.class(chars[i]) > tables.class(c) > 0 }
+  claim result == 0 or not tables.class(chars[result - 1]) > tables.class(c) > 0
+
+  last = chars.last() else return 0
+  if tables.class(last) > tables.class(c) > 0 {
+    landing(chars[..chars.size - 1], c, tables)
+  } else {
+    chars.size
   }
 }
 
@@ -78,4 +102,50 @@ pub spec fn comes_after(boundary: Boundary, before: [Char], tables: Tables) -> B
     and boundary.marked == size_of(version_of(before, :marked, tables))
     and boundary.vowels == size_of(version_of(before, :vowels, tables))
     and boundary.bare == size_of(version_of(before, :bare, tables))
+}
+
+// Where a place in the original is in a version, in bytes.
+pub spec fn offset_of(original: [Char], at: Int, version: Version, tables: Tables) -> Int {
+  require 0 <= at <= original.size
+
+  size_of(version_of(original[..at], version, tables))
+}
+
+// The characters from `first` to `last` are whole clusters, and the fewest that cover the span.
+pub spec fn just_covers(
+  original: [Char],
+  first: Int,
+  last: Int,
+  span: Span,
+  source: Version,
+  tables: Tables,
+) -> Bool {
+  0 <= first < last <= original.size
+    and is_edge(original, first, tables)
+    and is_edge(original, last, tables)
+    and offset_of(original, first, source, tables) <= span.start
+    and span.end <= offset_of(original, last, source, tables)
+    and every at in first + 1..last {
+      if is_edge(original, at, tables) {
+        span.start < offset_of(original, at, source, tables) < span.end
+      }
+    }
+}
+
+// `mapped` is where those clusters are in the `target` version.
+pub spec fn is_mapped(
+  original: [Char],
+  span: Span,
+  source: Version,
+  mapped: Span,
+  target: Version,
+  tables: Tables,
+) -> Bool {
+  any first in 0..original.size {
+    any last in 0..original.size + 1 {
+      just_covers(original, first, last, span, source, tables)
+        and mapped.start == offset_of(original, first, target, tables)
+        and mapped.end == offset_of(original, last, target, tables)
+    }
+  }
 }

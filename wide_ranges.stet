@@ -48,3 +48,17 @@ pub spec fn is_wide_end(
 pub spec fn has_no_edge(from: Int, to: Int, sheet: [Char], alphabet: Alphabet) -> Bool {
   every offset in from..to { not is_between_clusters(offset, sheet, alphabet) }
 }
+
+// Their wide ranges are right, and the sheet has gone past their margins.
+pub spec fn are_settled(
+  found: [WideMatch],
+  margin: Int,
+  sheet: [Char],
+  alphabet: Alphabet,
+) -> Bool {
+  every each in found {
+    is_widest(each, margin, sheet, alphabet)
+      and each.range.start <= each.range.end
+      and each.range.end + margin < size_of(sheet)
+  }
+}

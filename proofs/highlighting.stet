@@ -3,51 +3,6 @@
 
 part of niqqud
 
-// Where a place in the original is in a version, in bytes.
-spec fn offset_of(original: [Char], at: Int, version: Version, tables: Tables) -> Int {
-  require 0 <= at <= original.size
-
-  size_of(version_of(original[..at], version, tables))
-}
-
-// The characters from `first` to `last` are whole clusters, and the fewest that cover the span.
-spec fn just_covers(
-  original: [Char],
-  first: Int,
-  last: Int,
-  span: Span,
-  source: Version,
-  tables: Tables,
-) -> Bool {
-  0 <= first < last <= original.size
-    and is_edge(original, first, tables)
-    and is_edge(original, last, tables)
-    and offset_of(original, first, source, tables) <= span.start
-    and span.end <= offset_of(original, last, source, tables)
-    and every at in first + 1..last {
-      if is_edge(original, at, tables) {
-        span.start < offset_of(original, at, source, tables) < span.end
-      }
-    }
-}
-
-spec fn is_mapped(
-  original: [Char],
-  span: Span,
-  source: Version,
-  mapped: Span,
-  target: Version,
-  tables: Tables,
-) -> Bool {
-  any first in 0..original.size {
-    any last in 0..original.size + 1 {
-      just_covers(original, first, last, span, source, tables)
-        and mapped.start == offset_of(original, first, target, tables)
-        and mapped.end == offset_of(original, last, target, tables)
-    }
-  }
-}
-
 // Any range of any version can be mapped to any other. It comes out as the clusters that it
 // touches: whole letters with all their marks, and no others.
 pub fn highlight(

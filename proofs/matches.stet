@@ -153,13 +153,6 @@ pub proof fn holds_back_little(sheet: [Char], range: Range, query: Query) {
   finds_each_match(sheet, settled_in(sheet, query.alphabet), range, query)
 }
 
-// This offset is at an end of the sheet, or before a character that begins with a base.
-pub spec fn is_between_clusters(offset: Int, sheet: [Char], alphabet: Alphabet) -> Bool {
-  any at in 0..sheet.size + 1 {
-    is_edge(sheet, at, alphabet.tables) and offset == size_of(sheet[..at])
-  }
-}
-
 // Every match highlights whole letters with all their marks.
 pub proof fn highlights_whole_clusters(sheet: [Char], range: Range, query: Query) {
   require is_match(range, sheet, query)

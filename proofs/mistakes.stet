@@ -2,13 +2,6 @@
 
 part of mistakes
 
-// A finding without its offsets, which depend on how the text is spelled.
-pub spec data Report { problem: Problem, mark: Char }
-
-pub spec fn reported(original: [Char], tables: Tables) -> [Report] {
-  findings_in(original, tables).map(each => Report { problem: each.problem, mark: each.mark })
-}
-
 // Adding a joiner anywhere doesn't change which marks are reported.
 pub proof fn joiners_are_ignored(before: [Char], joiner: Char, after: [Char], tables: Tables) {
   require tables.role(joiner) is :joiner, tables.parts(joiner) == [joiner]

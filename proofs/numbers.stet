@@ -2,16 +2,6 @@
 
 part of matches
 
-// The characters from `start` to `end` are a digit with all the marks and joiners that follow it.
-spec fn is_a_digit(sheet: [Char], start: Int, end: Int, alphabet: Alphabet) -> Bool {
-  tables = alphabet.tables
-  0 <= start < end <= sheet.size
-    and is_edge(sheet, start, tables)
-    and is_edge(sheet, end, tables)
-    and tables.decomposed(sheet[start..end]).filter(c => is_base(c, tables)) is [digit]
-    and digit is '0'..='9'
-}
-
 // A whole match never begins or ends between two digits, whatever gaps and groups they're in.
 pub proof fn numbers_stay_whole(
   sheet: [Char],

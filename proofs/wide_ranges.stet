@@ -42,20 +42,6 @@ pub proof fn stay_widest(
   edges_stay(sheet, more, alphabet)
 }
 
-// Their wide ranges are right, and the sheet has gone past their margins.
-pub spec fn are_settled(
-  found: [WideMatch],
-  margin: Int,
-  sheet: [Char],
-  alphabet: Alphabet,
-) -> Bool {
-  every each in found {
-    is_widest(each, margin, sheet, alphabet)
-      and each.range.start <= each.range.end
-      and each.range.end + margin < size_of(sheet)
-  }
-}
-
 // The bytes from one place between clusters to a later one are inside the sheet, and valid UTF-8.
 pub proof fn is_text_between(bytes: [u8], start: Int, end: Int, alphabet: Alphabet) {
   require is_utf8(bytes), start <= end
