@@ -1,4 +1,5 @@
-import ./niqqud { BadMargin, BadUtf8, WideSearcher }
+import ./decoder { BadUtf8 }
+import ./niqqud { BadMargin, WideSearcher }
 import ./samples {
   alef, alef_lamed, bet, dagesh, grapheme_joiner, hebrew_searcher, lamed, patah, search_widely,
 }

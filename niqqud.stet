@@ -8,6 +8,7 @@ must only panic explicitly
 
 import ./alphabet { Alphabet, Group, are_valid_lists }
 import ./clusters { Output, Progress }
+import ./decoder { BadUtf8, Decoder, valid_size }
 import ./margins { Margin, WideMatch, WideScan }
 import ./matches { are_the_matches, as_ranges, as_units, found_in, found_so_far, wanted_in }
 import ./mistakes { findings_in, listed }
@@ -17,24 +18,21 @@ import ./search { Query, Scan, Scope }
 import ./tables { BadTable, CodeRange, Decomposition, Tables, are_valid }
 import ./tokens { tokenize_words }
 import ./utf8 {
-  Rest, begins_utf8, chars_join, chars_of, cuts_a_character, is_in_a_character, is_left_over,
-  is_mended, lists_its_chars, size_of, stops_being_utf8, valid_size, whole_chars,
+  Rest, begins_utf8, chars_of, cuts_a_character, is_in_a_character, is_mended, lists_its_chars,
+  size_of, stops_being_utf8,
 }
 import ./versions {
   canonical, cluster_starts, edges, ended, is_edge, is_mapped, lie_at, offset_of, version_of,
 }
 import ./wide_ranges { are_settled, is_widest, ranges_of }
 
-// The character that starts at this offset in the original is malformed or cut off.
-pub data BadUtf8 { offset: Int }
-
 // Normalizes one text after another, each of which is pushed in chunks.
 pub type Normalizer {
   tables: Tables,
-  partial: List<u8> = [],  // The start of a character that the last chunk cut in two.
+  decoder: Decoder = Decoder.new(),
   progress: Progress = Progress.new(),
 }
-  claim @progress.is_in_step(@tables)
+  claim @progress.is_in_step(@tables) and @progress.chars == @decoder.chars()
 
 // It's ready for the start of a text.
 spec fn Normalizer.is_fresh(self) -> Bool { identical(self, Normalizer { tables: @tables }) }
@@ -60,24 +58,14 @@ export fn Normalizer.push(edit self, chunk: [u8]) -> Output fails BadUtf8 {
   claim if fails { identical(self, old self) }
   claim identical(@tables, old @tables)
 
-  // Just what could be valid UTF-8 is accepted, and only a character that's cut off is left unread.
-  spec all = old @partial + chunk
+  // The decoder accepts or refuses the bytes.
+  spec all = (old @decoder).pushed() + chunk
   claim succeeds == begins_utf8(all)
-  claim if succeeds { is_left_over(@partial) }
+  claim if succeeds { @decoder.has_read(chunk, old @decoder) }
+  claim if fails BadUtf8 { offset } { stops_being_utf8(all, offset) }
 
-  // A refusal says where the text stops being valid.
-  claim if fails BadUtf8 { offset } { stops_being_utf8(all, offset - old @progress.bytes_read) }
-
-  // It reads the whole characters, and writes out the clusters that they end, with their findings.
+  // It writes out the clusters that the new characters end, with their findings.
   spec before = old @progress.chars
-  claim if succeeds {
-    used = all[..all.size - @partial.size]
-    used + @partial == all
-      and is_utf8(used)
-      and @progress.chars == before + chars_of(used)
-      and @progress.bytes_read == old @progress.bytes_read + used.size
-  }
-
   claim if succeeds {
     result.extends(ended(before, @tables), ended(@progress.chars, @tables), @tables)
   }
@@ -92,12 +80,7 @@ export fn Normalizer.push(edit self, chunk: [u8]) -> Output fails BadUtf8 {
     )
   }
 
-  bytes = concat([@partial, chunk])
-  text = whole_chars(bytes)
-    else fail BadUtf8 { offset: advanced(@progress.bytes_read, valid_size(bytes)) }
-
-  @partial = bytes[text.size..]
-  @progress.read(text, @tables)
+  @decoder.push(chunk, text => @progress.read(text, @tables))
 }
 
 // Ends the text, and returns what was held back. The next push begins a new text. If the text ends
@@ -105,8 +88,8 @@ export fn Normalizer.push(edit self, chunk: [u8]) -> Output fails BadUtf8 {
 export fn Normalizer.finish(edit self) -> Output fails BadUtf8 {
   claim never panics except [advanced]
   claim terminates
-  claim succeeds == (old @partial).is_empty()
-  claim if fails BadUtf8 { offset } { offset == old @progress.bytes_read }
+  claim succeeds == is_utf8((old @decoder).pushed())
+  claim if fails BadUtf8 { offset } { stops_being_utf8((old @decoder).pushed(), offset) }
   claim if fails { identical(self, old self) }
   claim if succeeds {
     result.extends(ended(old @progress.chars, @tables), old @progress.chars, @tables)
@@ -119,7 +102,7 @@ export fn Normalizer.finish(edit self) -> Output fails BadUtf8 {
   claim if succeeds { @is_fresh() }
   claim identical(@tables, old @tables)
 
-  if not @partial.is_empty() { fail BadUtf8 { offset: @progress.bytes_read } }
+  @decoder.finish()
   @progress.finish(@tables)
 }
 
@@ -129,6 +112,6 @@ export fn Normalizer.reset(edit self) {
   claim terminates
   claim @is_fresh() and identical(@tables, old @tables)
 
-  @partial.clear()
+  @decoder = Decoder.new()
   @progress = Progress.new()
 }

@@ -1,5 +1,6 @@
 import ./alphabet { Group }
-import ./niqqud { BadUtf8, Searcher }
+import ./decoder { BadUtf8 }
+import ./niqqud { Searcher }
 import ./samples {
   alef, alef_lamed, bet, bet_with_dagesh, dagesh, decompositions, etnahta, grapheme_joiner,
   hebrew_searcher, lamed, munah, patah, qamats, ranges, search_all,

@@ -6,12 +6,8 @@ part of niqqud
 pub type BadSearch = bad_table(BadTable) | bad_words(BadUtf8) | nothing_to_search_for
 
 // Searches one sheet after another for the same words. Each sheet is pushed in chunks.
-pub type Searcher {
-  query: Query,
-  partial: List<u8> = [],  // The start of a character that the last chunk cut in two.
-  scan: Scan = Scan.new(),
-}
-  claim @scan.is_in_step(@query)
+pub type Searcher { query: Query, decoder: Decoder = Decoder.new(), scan: Scan = Scan.new() }
+  claim @scan.is_in_step(@query) and @scan.chars == @decoder.chars()
 
 // It's ready for the start of a sheet.
 spec fn Searcher.is_fresh(self) -> Bool { identical(self, Searcher { query: @query }) }
@@ -79,35 +75,18 @@ export fn Searcher.push(edit self, chunk: [u8]) -> List<Span> fails BadUtf8 {
   claim if fails { identical(self, old self) }
   claim identical(@query, old @query)
 
-  // The bytes are accepted, refused and read just as a normalizer's are.
-  spec all = old @partial + chunk
+  // The decoder accepts or refuses the bytes.
+  spec all = (old @decoder).pushed() + chunk
   claim succeeds == begins_utf8(all)
-  claim if succeeds { is_left_over(@partial) }
-  claim if fails BadUtf8 { offset } { stops_being_utf8(all, offset - old @scan.bytes_read) }
-  claim if succeeds {
-    used = all[..all.size - @partial.size]
-    used + @partial == all
-      and is_utf8(used)
-      and @scan.chars == old @scan.chars + chars_of(used)
-      and @scan.bytes_read == old @scan.bytes_read + used.size
-  }
+  claim if succeeds { @decoder.has_read(chunk, old @decoder) }
+  claim if fails BadUtf8 { offset } { stops_being_utf8(all, offset) }
 
   // It gives the matches that end in the clusters that it ends.
   claim if succeeds {
     found_so_far(old @scan.chars, @query) + as_ranges(result) == found_so_far(@scan.chars, @query)
   }
 
-  // A whole sheet may come as one chunk, which mustn't be copied.
-  if @partial.is_empty() { @read(chunk) } else { @read(concat([@partial, chunk])) }
-}
-
-// Reads bytes that begin where the last whole character ended.
-fn Searcher.read(edit self, bytes: [u8]) -> List<Span> fails BadUtf8 {
-  text = whole_chars(bytes)
-    else fail BadUtf8 { offset: advanced(@scan.bytes_read, valid_size(bytes)) }
-
-  @partial = bytes[text.size..]
-  @scan.read(text, @query)
+  @decoder.push(chunk, text => @scan.read(text, @query))
 }
 
 // Ends the sheet, and returns the matches that were held back. The next push begins a new sheet. If
@@ -115,8 +94,8 @@ fn Searcher.read(edit self, bytes: [u8]) -> List<Span> fails BadUtf8 {
 export fn Searcher.finish(edit self) -> List<Span> fails BadUtf8 {
   claim never panics
   claim terminates
-  claim succeeds == (old @partial).is_empty()
-  claim if fails BadUtf8 { offset } { offset == old @scan.bytes_read }
+  claim succeeds == is_utf8((old @decoder).pushed())
+  claim if fails BadUtf8 { offset } { stops_being_utf8((old @decoder).pushed(), offset) }
   claim if fails { identical(self, old self) }
   claim if succeeds {
     found_so_far(old @scan.chars, @query) + as_ranges(result) == found_in(old @scan.chars, @query)
@@ -125,7 +104,7 @@ export fn Searcher.finish(edit self) -> List<Span> fails BadUtf8 {
   claim if succeeds { @is_fresh() }
   claim identical(@query, old @query)
 
-  if not @partial.is_empty() { fail BadUtf8 { offset: @scan.bytes_read } }
+  @decoder.finish()
   @scan.finish(@query)
 }
 
@@ -135,6 +114,6 @@ export fn Searcher.reset(edit self) {
   claim terminates
   claim @is_fresh() and identical(@query, old @query)
 
-  @partial.clear()
+  @decoder = Decoder.new()
   @scan = Scan.new()
 }

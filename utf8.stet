@@ -1,4 +1,4 @@
-// Finds the whole characters in UTF-8 that may be cut off or damaged.
+// Says what valid, cut off, damaged and mended UTF-8 are. Only claims use this.
 
 part proofs/utf8
 
@@ -47,41 +47,4 @@ pub spec fn is_mended(mended: [u8], bytes: [u8]) -> Bool {
   mended.size == bytes.size and every at, byte in bytes {
     mended[at] == if is_in_a_character(bytes, at) { byte } else { '?' }
   }
-}
-
-// Returns the text without a character that's cut off at its end, or none if it's damaged.
-pub fn whole_chars(bytes: [u8]) -> Str? {
-  claim (result is not none) == begins_utf8(bytes)
-  claim if result is some(text) {
-    text.bytes.is_prefix_of(bytes) and is_left_over(bytes[text.size..])
-  }
-
-  whole = bytes.trim_partial_char()
-  prove every rest: Rest {
-    if is_utf8(bytes + rest.bytes) { is_utf8(whole) }
-  } by {
-    prove not is_continuation_byte(bytes + rest.bytes, whole.size)
-    utf8_part(bytes + rest.bytes, 0, whole.size)
-  }
-
-  spec cut = bytes[whole.size..]
-  prove is_utf8(cut + ending(cut))
-  prove if is_utf8(whole) { is_utf8(bytes + ending(cut)) } by {
-    utf8_join(whole, cut + ending(cut))
-  }
-
-  proof could_go_on(bytes, Rest { bytes: ending(cut) })
-  whole.utf8()
-}
-
-// Returns how many bytes at the start are valid UTF-8.
-pub fn valid_size(bytes: [u8]) -> Int {
-  claim is_utf8(bytes) or stops_being_utf8(bytes, result)
-
-  at = bytes.find_invalid_utf8() else return bytes.size
-  prove every end in at + 1..bytes.size + 1 { not is_utf8(bytes[..end]) } by {
-    rest_is_valid(bytes[..at], bytes[at..end])
-  }
-
-  at
 }

@@ -6,12 +6,8 @@ part of niqqud
 pub data BadMargin { margin: Int }
 
 // A searcher with a margin, which gives each match with a wide range.
-pub type WideSearcher {
-  query: Query,
-  partial: List<u8> = [],  // The start of a character that the last chunk cut in two.
-  wide: WideScan,
-}
-  claim @wide.is_in_step(@query)
+pub type WideSearcher { query: Query, decoder: Decoder = Decoder.new(), wide: WideScan }
+  claim @wide.is_in_step(@query) and @wide.scan.chars == @decoder.chars()
 
 // It's ready for the start of a sheet.
 spec fn WideSearcher.is_fresh(self) -> Bool {
@@ -40,19 +36,11 @@ export fn WideSearcher.push(edit self, chunk: [u8]) -> List<WideMatch> fails Bad
   claim if fails { identical(self, old self) }
   claim identical(@query, old @query) and @wide.margin == old @wide.margin
 
-  // The bytes are accepted, refused and read just as a normalizer's are.
-  spec all = old @partial + chunk
-  spec before = old @wide.scan
+  // The decoder accepts or refuses the bytes.
+  spec all = (old @decoder).pushed() + chunk
   claim succeeds == begins_utf8(all)
-  claim if succeeds { is_left_over(@partial) }
-  claim if fails BadUtf8 { offset } { stops_being_utf8(all, offset - before.bytes_read) }
-  claim if succeeds {
-    used = all[..all.size - @partial.size]
-    used + @partial == all
-      and is_utf8(used)
-      and @wide.scan.chars == before.chars + chars_of(used)
-      and @wide.scan.bytes_read == before.bytes_read + used.size
-  }
+  claim if succeeds { @decoder.has_read(chunk, old @decoder) }
+  claim if fails BadUtf8 { offset } { stops_being_utf8(all, offset) }
 
   // It gives the next matches, with wide ranges that no more text can change.
   claim if succeeds {
@@ -63,17 +51,7 @@ export fn WideSearcher.push(edit self, chunk: [u8]) -> List<WideMatch> fails Bad
     are_settled(result, @wide.margin, @wide.scan.chars, @query.alphabet)
   }
 
-  // A whole sheet may come as one chunk, which mustn't be copied.
-  if @partial.is_empty() { @read(chunk) } else { @read(concat([@partial, chunk])) }
-}
-
-// Reads bytes that begin where the last whole character ended.
-fn WideSearcher.read(edit self, bytes: [u8]) -> List<WideMatch> fails BadUtf8 {
-  text = whole_chars(bytes)
-    else fail BadUtf8 { offset: advanced(@wide.scan.bytes_read, valid_size(bytes)) }
-
-  @partial = bytes[text.size..]
-  @wide.read(text, @query)
+  @decoder.push(chunk, text => @wide.read(text, @query))
 }
 
 // Ends the sheet, and returns the matches that were held back. The next push begins a new sheet. If
@@ -82,8 +60,8 @@ export fn WideSearcher.finish(edit self) -> List<WideMatch> fails BadUtf8 {
   spec sheet = old @wide.scan.chars
   claim never panics
   claim terminates
-  claim succeeds == (old @partial).is_empty()
-  claim if fails BadUtf8 { offset } { offset == old @wide.scan.bytes_read }
+  claim succeeds == is_utf8((old @decoder).pushed())
+  claim if fails BadUtf8 { offset } { stops_being_utf8((old @decoder).pushed(), offset) }
   claim if fails { identical(self, old self) }
   claim if succeeds {
     (old @wide).given(@query) + ranges_of(result) == found_in(sheet, @query)
@@ -96,7 +74,7 @@ export fn WideSearcher.finish(edit self) -> List<WideMatch> fails BadUtf8 {
   claim if succeeds { @is_fresh() }
   claim identical(@query, old @query) and @wide.margin == old @wide.margin
 
-  if not @partial.is_empty() { fail BadUtf8 { offset: @wide.scan.bytes_read } }
+  @decoder.finish()
   @wide.finish(@query)
 }
 
@@ -106,6 +84,6 @@ export fn WideSearcher.reset(edit self) {
   claim terminates
   claim @is_fresh() and identical(@query, old @query) and @wide.margin == old @wide.margin
 
-  @partial.clear()
+  @decoder = Decoder.new()
   @wide = WideScan.new(@wide.margin)
 }

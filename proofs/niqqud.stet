@@ -5,6 +5,19 @@ part of niqqud
 
 spec fn joined(chunks: [List<u8>]) -> [u8] { chunks.flat_map(chunk => chunk) }
 
+// What each law needs to know about its next chunk. No chunk of a valid text is refused.
+proof fn next_chunk(chunks: [List<u8>], at: Int) {
+  require 0 <= at < chunks.size
+
+  spec so_far = joined(chunks[..at]) + chunks[at]
+  claim joined(chunks[..at + 1]) == so_far
+  claim if is_utf8(joined(chunks)) { begins_utf8(so_far) }
+
+  prove chunks[..at + 1] == chunks[..at] + [chunks[at]]
+  prove chunks == chunks[..at + 1] + chunks[at + 1..]
+  utf8.could_go_on(so_far, Rest { bytes: joined(chunks[at + 1..]) })
+}
+
 // However a text is cut, it's accepted if it's UTF-8, and its results are the ones that
 // versions.stet and mistakes.stet describe. So the lemmas in proofs/ hold of them.
 pub fn normalize_chunks(edit normalizer: Normalizer, chunks: [List<u8>]) -> Output {
@@ -27,12 +40,9 @@ pub fn normalize_chunks(edit normalizer: Normalizer, chunks: [List<u8>]) -> Outp
   claim if succeeds { listed(result.findings) == findings_in(original, tables) }
 
   var whole = Output {}
-  spec var used = List<u8>()
   for at, chunk in chunks {
     invariant identical(normalizer.tables, tables)
-    invariant normalizer.partial.is_empty() or not is_utf8(normalizer.partial)
-    invariant is_utf8(used) and used + normalizer.partial == joined(chunks[..at])
-    invariant normalizer.progress.chars == chars_of(used)
+    invariant normalizer.decoder.pushed() == joined(chunks[..at])
     invariant whole.extends([], ended(normalizer.progress.chars, tables), tables)
     invariant lie_at(
       whole.boundaries,
@@ -41,10 +51,7 @@ pub fn normalize_chunks(edit normalizer: Normalizer, chunks: [List<u8>]) -> Outp
       tables,
     )
 
-    spec all = normalizer.partial + chunk
-    prove chunks == chunks[..at] + [chunk] + chunks[at + 1..]
-    prove joined(chunks) == used + all + joined(chunks[at + 1..])
-    proof utf8.middle_begins(used, all, joined(chunks[at + 1..]))
+    proof next_chunk(chunks, at)
     spec before = normalizer.progress.chars
     output = normalizer.push(chunk)
     proof versions.boundaries_join(
@@ -56,17 +63,9 @@ pub fn normalize_chunks(edit normalizer: Normalizer, chunks: [List<u8>]) -> Outp
       tables,
     )
     append(edit whole, output)
-    spec more = all[..all.size - normalizer.partial.size]
-    proof chars_join(used, more)
-    prove chunks[..at + 1] == chunks[..at] + [chunk]
-    prove used + more + normalizer.partial == used + all
-    spec used = used + more
   }
 
-  prove used + normalizer.partial == joined(chunks)
-  proof utf8.rest_is_valid(used, normalizer.partial)
   append(edit whole, normalizer.finish())
-  prove used == joined(chunks)
   whole
 }
 

@@ -16,24 +16,15 @@ pub fn search_chunks(edit searcher: Searcher, chunks: [List<u8>]) -> List<Span> 
   }
 
   var found = List<Span>()
-  spec var used = List<u8>()
   for at, chunk in chunks {
-    invariant searcher.partial.is_empty() or not is_utf8(searcher.partial)
-    invariant is_utf8(used) and used + searcher.partial == joined(chunks[..at])
-    invariant searcher.scan.chars == chars_of(used)
+    invariant searcher.decoder.pushed() == joined(chunks[..at])
     invariant as_ranges(found) == found_so_far(searcher.scan.chars, query)
 
-    spec all = searcher.partial + chunk
-    prove chunks == chunks[..at] + [chunk] + chunks[at + 1..]
-    proof utf8.middle_begins(used, all, joined(chunks[at + 1..]))
+    proof next_chunk(chunks, at)
     found += searcher.push(chunk)
-    spec more = all[..all.size - searcher.partial.size]
-    spec used = used + more
   }
 
-  proof utf8.rest_is_valid(used, searcher.partial)
   found += searcher.finish()
-  prove used == joined(chunks)
   prove as_ranges(found) == found_in(sheet, query)
   proof matches.lists_the_matches(sheet, query)
   found

@@ -41,21 +41,35 @@ pub proof fn cuts_after(bytes: [u8], first: [Char], second: [Char]) {
   }
 }
 
-// What follows some whole characters of a valid text begins as UTF-8 should.
-pub proof fn middle_begins(before: [u8], middle: [u8], after: [u8]) {
+// Whether a text is valid, and where it's damaged, doesn't depend on its first whole characters.
+pub proof fn goes_on_after(before: [u8], bytes: [u8]) {
   require is_utf8(before)
-  claim if is_utf8(before + middle + after) { begins_utf8(middle) }
+  claim is_utf8(before + bytes) == is_utf8(bytes)
+  claim begins_utf8(before + bytes) == begins_utf8(bytes)
+  claim every at: Int {
+    if stops_being_utf8(bytes, at) { stops_being_utf8(before + bytes, before.size + at) }
+  }
 
-  rest_is_valid(before, middle + after)
-  could_go_on(middle, Rest { bytes: after })
+  rest_is_valid(before, bytes)
+  prove every rest: Rest {
+    is_utf8(before + bytes + rest.bytes) == is_utf8(bytes + rest.bytes)
+  } by {
+    rest_is_valid(before, bytes + rest.bytes)
+  }
+
+  prove every end in before.size..before.size + bytes.size + 1 {
+    is_utf8((before + bytes)[..end]) == is_utf8(bytes[..end - before.size])
+  } by {
+    rest_is_valid(before, bytes[..end - before.size])
+  }
 }
 
-proof fn could_go_on(bytes: [u8], rest: Rest) {
+pub proof fn could_go_on(bytes: [u8], rest: Rest) {
   claim if is_utf8(bytes + rest.bytes) { begins_utf8(bytes) }
 }
 
 // Some bytes that would complete a character that's cut off.
-spec fn ending(cut: [u8]) -> [u8] {
+pub spec fn ending(cut: [u8]) -> [u8] {
   lead = cut.first() else return []
   next: u8 = if cut.size == 1 and (lead == 0xE0 or lead == 0xF0) { 0xA0 } else { 0x80 }
   missing = utf8_width(lead) - cut.size

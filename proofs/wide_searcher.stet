@@ -35,28 +35,21 @@ pub fn search_chunks_widely(edit searcher: WideSearcher, chunks: [List<u8>]) -> 
   }
 
   var found = List<WideMatch>()
-  spec var used = List<u8>()
   for at, chunk in chunks {
     invariant identical(searcher.query, query) and searcher.wide.margin == margin
-    invariant searcher.partial.is_empty() or not is_utf8(searcher.partial)
-    invariant is_utf8(used) and used + searcher.partial == joined(chunks[..at])
-    invariant searcher.wide.scan.chars == chars_of(used)
+    invariant searcher.decoder.pushed() == joined(chunks[..at])
     invariant ranges_of(found) == searcher.wide.given(query)
     invariant are_settled(found, margin, searcher.wide.scan.chars, query.alphabet)
 
-    spec all = searcher.partial + chunk
-    prove chunks == chunks[..at] + [chunk] + chunks[at + 1..]
-    proof utf8.middle_begins(used, all, joined(chunks[at + 1..]))
+    proof next_chunk(chunks, at)
+    spec before = searcher.wide.scan.chars
     next = searcher.push(chunk)
-    spec more = all[..all.size - searcher.partial.size]
-    proof wide_ranges.stay_widest(found, margin, chars_of(used), chars_of(more), query.alphabet)
+    spec more = searcher.wide.scan.chars[before.size..]
+    proof wide_ranges.stay_widest(found, margin, before, more, query.alphabet)
     found += next
-    spec used = used + more
   }
 
-  proof utf8.rest_is_valid(used, searcher.partial)
   found += searcher.finish()
-  prove used == bytes
   prove ranges_of(found) == found_in(sheet, query)
   proof matches.lists_the_matches(sheet, query)
   prove every at, each in found {
