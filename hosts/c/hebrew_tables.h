@@ -115,14 +115,16 @@ static const niqqud_Decomposition hebrew_decompositions[] = {
 #include "latin_decompositions.inc"
 };
 
+// Line and page breaks. They're gaps, and `sheets search` prints each as a space.
+#define HEBREW_LINE_BREAKS '\n', '\v', '\f', '\r', 0x0085, 0x2028, 0x2029
+
 // What parts words in a search.
 static const uint32_t hebrew_gaps[] = {
   // Spaces.
   ' ', '\t', 0x00A0, 0x1680, 0x2000, 0x2001, 0x2002, 0x2003, 0x2004, 0x2005, 0x2006, 0x2007, 0x2008,
   0x2009, 0x200A, 0x200B, 0x202F, 0x205F, 0x3000,
 
-  // Line and page breaks.
-  '\n', '\v', '\f', '\r', 0x0085, 0x2028, 0x2029,
+  HEBREW_LINE_BREAKS,
 
   // Hyphens, dashes and maqaf.
   '-', 0x2010, 0x2011, 0x2012, 0x2013, 0x2014, 0x2015, 0x05BE,

@@ -1,4 +1,6 @@
-// A small caller of the library, which normalizes, checks or searches a study sheet.
+// A small caller of the library, which normalizes, checks or searches a study sheet. Every command
+// walks the sheet with `next_chunk`, pushes each chunk to the library, and drops what comes out.
+#define _POSIX_C_SOURCE 200809L  // For putchar_unlocked.
 #include <inttypes.h>
 #include <stdio.h>
 #include <stdlib.h>
@@ -13,55 +15,13 @@ static const char usage[] =
 
 // As with grep, 1 means that `find` or `search` found nothing. It also means that `check` found
 // something.
-enum { EXIT_TROUBLE = 2, CHUNK_SIZE = 16384 };
+enum { EXIT_TROUBLE = 2, CHUNK_SIZE = 16384, NO_MARGIN = -1 };
+
+// ---- Errors ----
 
 static _Noreturn void quit(const char *message) {
   fprintf(stderr, "%s\n", message);
   exit(EXIT_TROUBLE);
-}
-
-typedef struct { char *data; size_t size, capacity; } Buffer;
-
-static void append(Buffer *buffer, const void *data, size_t size) {
-  if (size == 0) return;
-  if (size > buffer->capacity - buffer->size) {
-    buffer->capacity = 2 * (buffer->size + size);
-    buffer->data = realloc(buffer->data, buffer->capacity);
-    if (!buffer->data) quit("out of memory");
-  }
-  memcpy(buffer->data + buffer->size, data, size);
-  buffer->size += size;
-}
-
-static niqqud_Version parse_version(const char *name) {
-  if (strcmp(name, "marked") == 0) return niqqud_Version_marked;
-  if (strcmp(name, "vowels") == 0) return niqqud_Version_vowels;
-  if (strcmp(name, "bare") == 0) return niqqud_Version_bare;
-  quit(usage);
-}
-
-static niqqud_Scope parse_scope(const char *name) {
-  if (strcmp(name, "anywhere") == 0) return niqqud_Scope_anywhere;
-  if (strcmp(name, "whole") == 0) return niqqud_Scope_whole;
-  quit(usage);
-}
-
-enum { NO_MARGIN = -1 };
-
-static int parse_margin(const char *digits) {
-  if (*digits == '\0') quit("bad margin");
-  int margin = 0;
-  for (const char *digit = digits; *digit; digit++) {
-    if (*digit < '0' || *digit > '9') quit("bad margin");
-    margin = 10 * margin + (*digit - '0');
-    if (margin > niqqud_max_margin) quit("bad margin");
-  }
-  return margin;
-}
-
-static niqqud_Text text_of(const niqqud_Output *output, niqqud_Version version) {
-  if (version == niqqud_Version_marked) return output->marked;
-  return version == niqqud_Version_vowels ? output->vowels : output->bare;
 }
 
 typedef enum { IN_SHEET, IN_WORDS } Source;
@@ -77,246 +37,339 @@ static _Noreturn void refuse_tables(niqqud_BadTable fault) {
   exit(EXIT_TROUBLE);
 }
 
-static niqqud_Output accepted(Source source, niqqud_OutputOrBadUtf8 result) {
-  if (result.kind != niqqud_OutputOrBadUtf8_ok) refuse_text(source, result.failed);
-  return result.ok;
+// ---- Walking a text ----
+
+typedef struct { uint8_t *data; size_t size, capacity; } Buffer;
+
+static void append(Buffer *buffer, const void *data, size_t size) {
+  if (size == 0) return;
+  if (size > buffer->capacity - buffer->size) {
+    buffer->capacity = 2 * (buffer->size + size);
+    buffer->data = realloc(buffer->data, buffer->capacity);
+    if (!buffer->data) quit("out of memory");
+  }
+  memcpy(buffer->data + buffer->size, data, size);
+  buffer->size += size;
 }
 
-// Returns the size of the file's next chunk, or 0 at its end. A terminal can be read again after
-// its end, and fread may do so.
-static size_t read_chunk(FILE *file, uint8_t chunk[CHUNK_SIZE]) {
-  if (feof(file)) return 0;
-  size_t size = fread(chunk, 1, CHUNK_SIZE, file);
-  if (ferror(file)) quit("can't read the sheet");
-  return size;
-}
-
-// One pass over a file.
+// One pass over a text, which is in a file or in memory.
 typedef struct {
-  niqqud_Normalizer *normalizer;
   FILE *file;
-  Buffer *original;  // Collects the file's bytes, unless it's NULL.
+  Buffer *kept;       // Collects the file's bytes, unless it's NULL.
+  niqqud_Bytes rest;  // What's left of the text, if there's no file.
   bool is_finished;
-} Reader;
+  uint8_t room[CHUNK_SIZE];
+} Walk;
 
-// Gives the next output, which the caller drops. Returns false after the last one.
-static bool read_next(Reader *reader, niqqud_Output *output) {
-  if (reader->is_finished) return false;
+// Gives the next chunk, or returns false if there's none. The last chunk, and no other, is empty,
+// which tells the caller to finish the text.
+static bool next_chunk(Walk *walk, niqqud_Bytes *chunk) {
+  if (walk->is_finished) return false;
 
-  uint8_t chunk[CHUNK_SIZE];
-  size_t size = read_chunk(reader->file, chunk);
-  if (reader->original) append(reader->original, chunk, size);
-
-  reader->is_finished = size == 0;
-  *output = accepted(IN_SHEET, reader->is_finished
-    ? niqqud_Normalizer_finish(reader->normalizer)
-    : niqqud_Normalizer_push(reader->normalizer, (niqqud_Bytes){chunk, size}));
+  if (walk->file) {
+    // A terminal can be read again after its end, and fread may do so.
+    size_t size = feof(walk->file) ? 0 : fread(walk->room, 1, CHUNK_SIZE, walk->file);
+    if (ferror(walk->file)) quit("can't read the sheet");
+    if (walk->kept) append(walk->kept, walk->room, size);
+    *chunk = (niqqud_Bytes){walk->room, size};
+  } else {
+    size_t size = walk->rest.size < CHUNK_SIZE ? walk->rest.size : CHUNK_SIZE;
+    *chunk = (niqqud_Bytes){walk->rest.data, size};
+    walk->rest = (niqqud_Bytes){walk->rest.data + size, walk->rest.size - size};
+  }
+  walk->is_finished = chunk->size == 0;
   return true;
 }
 
-static int print(niqqud_Normalizer *normalizer, niqqud_Version version) {
-  Reader reader = {.normalizer = normalizer, .file = stdin};
-  for (niqqud_Output output; read_next(&reader, &output); niqqud_drop_Output(&output)) {
+// ---- Printing ----
+
+// There may be a range for every byte of a sheet, and this is quicker than printf.
+static void print_offset(int64_t offset) {
+  if (offset >= 10) print_offset(offset / 10);
+  putchar('0' + offset % 10);
+}
+
+static void print_range(niqqud_Span range) {
+  print_offset(range.start);
+  putchar('-');
+  print_offset(range.end);
+  putchar(' ');
+}
+
+// Reads the character that some valid UTF-8 starts with, and returns its size.
+static int decode(const uint8_t *text, uint32_t *code) {
+  int size = *text < 0x80 ? 1 : *text < 0xE0 ? 2 : *text < 0xF0 ? 3 : 4;
+  *code = size == 1 ? *text : *text & (0x7F >> size);
+  for (int i = 1; i < size; i++) *code = *code << 6 | (text[i] & 0x3F);
+  return size;
+}
+
+static bool is_line_break(uint32_t code) {
+  static const uint32_t line_breaks[] = {HEBREW_LINE_BREAKS};
+#pragma GCC unroll 16  // This runs for every character that a search prints.
+  for (size_t i = 0; i < COUNT(line_breaks); i++) {
+    if (code == line_breaks[i]) return true;
+  }
+  return false;
+}
+
+// Prints a range of the sheet, with each line break as one space.
+static void print_on_one_line(const Buffer *sheet, niqqud_Span range) {
+  for (int64_t at = range.start, size; at < range.end; at += size) {
+    uint32_t code;
+    size = decode(sheet->data + at, &code);
+    if (is_line_break(code)) putchar_unlocked(' ');
+    else for (int i = 0; i < size; i++) putchar_unlocked(sheet->data[at + i]);
+  }
+  putchar('\n');
+}
+
+// ---- The commands that normalize ----
+
+static niqqud_Normalizer new_normalizer(void) {
+  niqqud_NormalizerOrBadTable made = new_hebrew_normalizer();
+  if (made.kind != niqqud_NormalizerOrBadTable_ok) refuse_tables(made.failed);
+  return made.ok;
+}
+
+// The caller drops the output.
+static niqqud_Output normalize_chunk(niqqud_Normalizer *normalizer, niqqud_Bytes chunk,
+                                     Source source) {
+  niqqud_OutputOrBadUtf8 made = chunk.size > 0 ? niqqud_Normalizer_push(normalizer, chunk)
+                                               : niqqud_Normalizer_finish(normalizer);
+  if (made.kind != niqqud_OutputOrBadUtf8_ok) refuse_text(source, made.failed);
+  return made.ok;
+}
+
+static niqqud_Text text_of(const niqqud_Output *output, niqqud_Version version) {
+  if (version == niqqud_Version_marked) return output->marked;
+  return version == niqqud_Version_vowels ? output->vowels : output->bare;
+}
+
+static int print(niqqud_Version version) {
+  niqqud_Normalizer normalizer = new_normalizer();
+  Walk walk = {.file = stdin};
+  for (niqqud_Bytes chunk; next_chunk(&walk, &chunk);) {
+    niqqud_Output output = normalize_chunk(&normalizer, chunk, IN_SHEET);
     niqqud_Text text = text_of(&output, version);
     if (text.size > 0) fwrite(text.data, 1, text.size, stdout);
+    niqqud_drop_Output(&output);
   }
+  niqqud_drop_Normalizer(&normalizer);
   return 0;
 }
 
-static int check(niqqud_Normalizer *normalizer) {
+static int check(void) {
   int status = 0;
-  Reader reader = {.normalizer = normalizer, .file = stdin};
-  for (niqqud_Output output; read_next(&reader, &output); niqqud_drop_Output(&output)) {
+  niqqud_Normalizer normalizer = new_normalizer();
+  Walk walk = {.file = stdin};
+  for (niqqud_Bytes chunk; next_chunk(&walk, &chunk);) {
+    niqqud_Output output = normalize_chunk(&normalizer, chunk, IN_SHEET);
     for (size_t i = 0; i < output.findings.size; i++) {
       niqqud_Finding finding = output.findings.data[i];
-      printf("%" PRId64 "-%" PRId64 " %s U+%04" PRIX32 " at %" PRId64 "\n", finding.cluster.start,
-             finding.cluster.end, finding.problem == niqqud_Problem_doubled ? "doubled" : "stranded",
-             finding.mark, finding.offset);
+      const char *problem = finding.problem == niqqud_Problem_doubled ? "doubled" : "stranded";
+      print_range(finding.cluster);
+      printf("%s U+%04" PRIX32 " at %" PRId64 "\n", problem, finding.mark, finding.offset);
       status = 1;
     }
+    niqqud_drop_Output(&output);
   }
+  niqqud_drop_Normalizer(&normalizer);
   return status;
 }
 
-// The words have to be normalized just as the sheet is.
-static Buffer normalize_words(niqqud_Normalizer *normalizer, niqqud_Version version,
-                              const char *words) {
-  niqqud_Bytes bytes = {(const uint8_t *)words, strlen(words)};
-  niqqud_Output outputs[2];
-  outputs[0] = accepted(IN_WORDS, niqqud_Normalizer_push(normalizer, bytes));
-  outputs[1] = accepted(IN_WORDS, niqqud_Normalizer_finish(normalizer));
+// One version of a whole text, and its boundaries.
+typedef struct { Buffer text, boundaries; } Normalized;
 
-  Buffer normalized = {0};
-  for (size_t i = 0; i < COUNT(outputs); i++) {
-    niqqud_Text text = text_of(&outputs[i], version);
-    append(&normalized, text.data, text.size);
-    niqqud_drop_Output(&outputs[i]);
+static Normalized normalize_all(niqqud_Normalizer *normalizer, niqqud_Version version, Walk *walk,
+                                Source source) {
+  Normalized whole = {0};
+  for (niqqud_Bytes chunk; next_chunk(walk, &chunk);) {
+    niqqud_Output output = normalize_chunk(normalizer, chunk, source);
+    niqqud_Text text = text_of(&output, version);
+    append(&whole.text, text.data, text.size);
+    append(&whole.boundaries, output.boundaries.data,
+           output.boundaries.size * sizeof(niqqud_Boundary));
+    niqqud_drop_Output(&output);
   }
-  return normalized;
+  return whole;
 }
 
-// Prints each match's span in the sheet, and the sheet's own bytes there.
-static int find(niqqud_Normalizer *normalizer, niqqud_Version version, const char *words) {
-  Buffer wanted = normalize_words(normalizer, version, words);
-  if (wanted.size == 0) quit("that version of the words is empty");
+static void free_normalized(Normalized *whole) {
+  free(whole->text.data);
+  free(whole->boundaries.data);
+}
 
-  Buffer original = {0}, searched = {0}, boundaries = {0};
-  Reader reader = {.normalizer = normalizer, .file = stdin, .original = &original};
-  for (niqqud_Output output; read_next(&reader, &output); niqqud_drop_Output(&output)) {
-    niqqud_Text text = text_of(&output, version);
-    append(&searched, text.data, text.size);
-    append(&boundaries, output.boundaries.data, output.boundaries.size * sizeof(niqqud_Boundary));
-  }
+// Prints each match's range in the sheet, and the sheet's own bytes there.
+static int find(niqqud_Version version, niqqud_Bytes words) {
+  // The words have to be normalized just as the sheet is.
+  niqqud_Normalizer normalizer = new_normalizer();
+  Normalized wanted = normalize_all(&normalizer, version, &(Walk){.rest = words}, IN_WORDS);
+  if (wanted.text.size == 0) quit("that version of the words is empty");
 
-  niqqud_BoundarySlice map = {(const niqqud_Boundary *)boundaries.data,
-                              boundaries.size / sizeof(niqqud_Boundary)};
+  Buffer sheet = {0};
+  Normalized searched =
+    normalize_all(&normalizer, version, &(Walk){.file = stdin, .kept = &sheet}, IN_SHEET);
+  niqqud_BoundarySlice map = {(const niqqud_Boundary *)searched.boundaries.data,
+                              searched.boundaries.size / sizeof(niqqud_Boundary)};
+
   int status = 1;
-  for (size_t at = 0; at + wanted.size <= searched.size; at++) {
-    if (memcmp(searched.data + at, wanted.data, wanted.size) != 0) continue;
+  for (size_t at = 0; at + wanted.text.size <= searched.text.size; at++) {
+    if (memcmp(searched.text.data + at, wanted.text.data, wanted.text.size) != 0) continue;
 
-    niqqud_Span match = {.start = (int64_t)at, .end = (int64_t)(at + wanted.size)};
+    niqqud_Span match = {.start = (int64_t)at, .end = (int64_t)(at + wanted.text.size)};
     niqqud_SpanOrBadSpan mapped = niqqud_map_span(map, &match, version, niqqud_Version_original);
     if (mapped.kind != niqqud_SpanOrBadSpan_ok) quit("bug: a match lies outside the sheet");
 
-    printf("%" PRId64 "-%" PRId64 " ", mapped.ok.start, mapped.ok.end);
-    fwrite(original.data + mapped.ok.start, 1, (size_t)(mapped.ok.end - mapped.ok.start), stdout);
+    print_range(mapped.ok);
+    fwrite(sheet.data + mapped.ok.start, 1, (size_t)(mapped.ok.end - mapped.ok.start), stdout);
     putchar('\n');
     status = 0;
   }
 
-  free(wanted.data);
-  free(original.data);
-  free(searched.data);
-  free(boundaries.data);
+  free(sheet.data);
+  free_normalized(&searched);
+  free_normalized(&wanted);
+  niqqud_drop_Normalizer(&normalizer);
   return status;
 }
 
-static niqqud_Searcher new_searcher(niqqud_Scope scope, const char *words) {
-  niqqud_SearcherOrBadSearch made =
-    new_hebrew_searcher((niqqud_Bytes){(const uint8_t *)words, strlen(words)}, scope);
-  if (made.kind == niqqud_SearcherOrBadSearch_ok) return made.ok;
+// ---- The search ----
+
+// A search with or without a margin. A margin of 0 would give the same ranges as none, but a plain
+// searcher is faster.
+typedef struct {
+  niqqud_Searcher plain;
+  bool has_margin;
+  niqqud_WideSearcher wide;  // Only if it has a margin.
+} Search;
+
+static Search new_search(niqqud_Scope scope, niqqud_Bytes words) {
+  niqqud_SearcherOrBadSearch made = new_hebrew_searcher(words, scope);
+  if (made.kind == niqqud_SearcherOrBadSearch_ok) return (Search){.plain = made.ok};
   if (made.failed.kind == niqqud_BadSearch_bad_table) refuse_tables(made.failed.bad_table);
   if (made.failed.kind == niqqud_BadSearch_bad_words) refuse_text(IN_WORDS, made.failed.bad_words);
   quit("nothing to search for");
 }
 
-// Pushes the next chunk of the sheet, or finishes the sheet if the chunk is empty. The caller drops
-// the matches.
-static niqqud_SpanList next_matches(niqqud_Searcher *searcher, const void *chunk, size_t size) {
-  niqqud_SpanListOrBadUtf8 result = size == 0
-    ? niqqud_Searcher_finish(searcher)
-    : niqqud_Searcher_push(searcher, (niqqud_Bytes){chunk, size});
-  if (result.kind != niqqud_SpanListOrBadUtf8_ok) refuse_text(IN_SHEET, result.failed);
-  return result.ok;
-}
-
-// Reads all of the sheet, and returns whether it has a match.
-static bool read_sheet(niqqud_Searcher *searcher, Buffer *sheet) {
-  bool has_match = false;
-  size_t size;
-  do {
-    uint8_t chunk[CHUNK_SIZE];
-    size = read_chunk(stdin, chunk);
-    append(sheet, chunk, size);
-
-    niqqud_SpanList matches = next_matches(searcher, chunk, size);
-    if (matches.size > 0) has_match = true;
-    niqqud_drop_SpanList(&matches);
-  } while (size > 0);
-  return has_match;
-}
-
-// Returns the size of the line break that this text starts with, or 0 if there's none.
-static size_t line_break_size(const char *text, size_t size) {
-  if (*text == '\n' || *text == '\v' || *text == '\f' || *text == '\r') return 1;
-  if (size >= 2 && memcmp(text, "\xC2\x85", 2) == 0) return 2;  // U+0085
-  if (size >= 3 && (memcmp(text, "\u2028", 3) == 0 || memcmp(text, "\u2029", 3) == 0)) return 3;
-  return 0;
-}
-
-static void print_on_one_line(niqqud_Span match, const Buffer *sheet) {
-  printf("%" PRId64 "-%" PRId64 " ", match.start, match.end);
-  const char *at = sheet->data + match.start, *end = sheet->data + match.end;
-  while (at < end) {
-    size_t size = line_break_size(at, (size_t)(end - at));
-    putchar(size > 0 ? ' ' : *at);
-    at += size > 0 ? size : 1;
-  }
-  putchar('\n');
-}
-
-static void print_matches(niqqud_Searcher *searcher, const Buffer *sheet) {
-  size_t at = 0, size;
-  do {
-    size = sheet->size - at < CHUNK_SIZE ? sheet->size - at : CHUNK_SIZE;
-    niqqud_SpanList matches = next_matches(searcher, sheet->data + at, size);
-    for (size_t i = 0; i < matches.size; i++) print_on_one_line(matches.data[i], sheet);
-    niqqud_drop_SpanList(&matches);
-    at += size;
-  } while (size > 0);
-}
-
-// As `next_matches`, with a margin.
-static niqqud_WideMatchList next_wide_matches(niqqud_WideSearcher *searcher, const void *chunk,
-                                              size_t size) {
-  niqqud_WideMatchListOrBadUtf8 result = size == 0
-    ? niqqud_WideSearcher_finish(searcher)
-    : niqqud_WideSearcher_push(searcher, (niqqud_Bytes){chunk, size});
-  if (result.kind != niqqud_WideMatchListOrBadUtf8_ok) refuse_text(IN_SHEET, result.failed);
-  return result.ok;
-}
-
-static void print_wide_matches(const niqqud_Searcher *searcher, int margin, const Buffer *sheet) {
-  niqqud_WideSearcherOrBadMargin made = niqqud_WideSearcher_new(searcher, margin);
+static void add_margin(Search *search, int margin) {
+  niqqud_WideSearcherOrBadMargin made = niqqud_WideSearcher_new(&search->plain, margin);
   if (made.kind != niqqud_WideSearcherOrBadMargin_ok) quit("bug: the margin is refused");
+  search->wide = made.ok;
+  search->has_margin = true;
+}
 
-  size_t at = 0, size;
-  do {
-    size = sheet->size - at < CHUNK_SIZE ? sheet->size - at : CHUNK_SIZE;
-    niqqud_WideMatchList matches = next_wide_matches(&made.ok, sheet->data + at, size);
-    for (size_t i = 0; i < matches.size; i++) {
-      printf("%" PRId64 "-%" PRId64 " ", matches.data[i].range.start, matches.data[i].range.end);
-      print_on_one_line(matches.data[i].wide, sheet);
+static void drop_search(Search *search) {
+  if (search->has_margin) niqqud_drop_WideSearcher(&search->wide);
+  niqqud_drop_Searcher(&search->plain);
+}
+
+// Replaces `matches` with the next ones, each as a niqqud_WideMatch. Without a margin, a match is
+// its own wide range.
+static void search_chunk(Search *search, niqqud_Bytes chunk, Buffer *matches) {
+  matches->size = 0;
+  if (search->has_margin) {
+    niqqud_WideMatchListOrBadUtf8 found = chunk.size > 0
+      ? niqqud_WideSearcher_push(&search->wide, chunk)
+      : niqqud_WideSearcher_finish(&search->wide);
+    if (found.kind != niqqud_WideMatchListOrBadUtf8_ok) refuse_text(IN_SHEET, found.failed);
+    append(matches, found.ok.data, found.ok.size * sizeof(niqqud_WideMatch));
+    niqqud_drop_WideMatchList(&found.ok);
+  } else {
+    niqqud_SpanListOrBadUtf8 found = chunk.size > 0
+      ? niqqud_Searcher_push(&search->plain, chunk)
+      : niqqud_Searcher_finish(&search->plain);
+    if (found.kind != niqqud_SpanListOrBadUtf8_ok) refuse_text(IN_SHEET, found.failed);
+    for (size_t i = 0; i < found.ok.size; i++) {
+      niqqud_WideMatch match = {.range = found.ok.data[i], .wide = found.ok.data[i]};
+      append(matches, &match, sizeof match);
     }
-    niqqud_drop_WideMatchList(&matches);
-    at += size;
-  } while (size > 0);
-  niqqud_drop_WideSearcher(&made.ok);
+    niqqud_drop_SpanList(&found.ok);
+  }
+}
+
+// Searches a whole sheet, and returns whether it has a match. It prints the matches if it's given
+// the sheet's bytes to show.
+static bool search_all(Search *search, Walk *walk, const Buffer *shown) {
+  bool has_match = false;
+  Buffer found = {0};
+  for (niqqud_Bytes chunk; next_chunk(walk, &chunk);) {
+    search_chunk(search, chunk, &found);
+    if (found.size > 0) has_match = true;
+    if (!shown) continue;
+
+    const niqqud_WideMatch *matches = (const niqqud_WideMatch *)found.data;
+    for (size_t i = 0; i < found.size / sizeof *matches; i++) {
+      print_range(matches[i].range);
+      if (search->has_margin) print_range(matches[i].wide);
+      print_on_one_line(shown, matches[i].wide);
+    }
+  }
+  free(found.data);
+  return has_match;
 }
 
 // Like `find`, this prints no match of a damaged sheet. Holding the matches until the end could
 // take 16 times as much memory as the sheet, so it searches a second time to print them.
-static int search(niqqud_Scope scope, const char *words, int margin) {
-  niqqud_Searcher searcher = new_searcher(scope, words);
+static int search(niqqud_Scope scope, niqqud_Bytes words, int margin) {
+  Search search = new_search(scope, words);
   Buffer sheet = {0};
-  bool has_match = read_sheet(&searcher, &sheet);
-  if (has_match && margin == NO_MARGIN) print_matches(&searcher, &sheet);
-  else if (has_match) print_wide_matches(&searcher, margin, &sheet);
+  bool has_match = search_all(&search, &(Walk){.file = stdin, .kept = &sheet}, NULL);
+  if (has_match) {
+    if (margin != NO_MARGIN) add_margin(&search, margin);
+    search_all(&search, &(Walk){.rest = {sheet.data, sheet.size}}, &sheet);
+  }
 
   free(sheet.data);
-  niqqud_drop_Searcher(&searcher);
+  drop_search(&search);
   return has_match ? 0 : 1;
 }
 
-static int run(niqqud_Normalizer *normalizer, int count, char **args) {
-  if (count == 1 && strcmp(args[0], "check") == 0) return check(normalizer);
-  if (count == 2 && strcmp(args[0], "print") == 0) return print(normalizer, parse_version(args[1]));
+// ---- The command line ----
+
+static niqqud_Bytes bytes_of(const char *text) {
+  return (niqqud_Bytes){(const uint8_t *)text, strlen(text)};
+}
+
+static niqqud_Version parse_version(const char *name) {
+  if (strcmp(name, "marked") == 0) return niqqud_Version_marked;
+  if (strcmp(name, "vowels") == 0) return niqqud_Version_vowels;
+  if (strcmp(name, "bare") == 0) return niqqud_Version_bare;
+  quit(usage);
+}
+
+static niqqud_Scope parse_scope(const char *name) {
+  if (strcmp(name, "anywhere") == 0) return niqqud_Scope_anywhere;
+  if (strcmp(name, "whole") == 0) return niqqud_Scope_whole;
+  quit(usage);
+}
+
+static int parse_margin(const char *digits) {
+  if (*digits == '\0') quit("bad margin");
+  int margin = 0;
+  for (const char *digit = digits; *digit; digit++) {
+    if (*digit < '0' || *digit > '9') quit("bad margin");
+    margin = 10 * margin + (*digit - '0');
+    if (margin > niqqud_max_margin) quit("bad margin");
+  }
+  return margin;
+}
+
+static int run(int count, char **args) {
+  if (count == 1 && strcmp(args[0], "check") == 0) return check();
+  if (count == 2 && strcmp(args[0], "print") == 0) return print(parse_version(args[1]));
   if (count == 3 && strcmp(args[0], "find") == 0) {
-    return find(normalizer, parse_version(args[1]), args[2]);
+    return find(parse_version(args[1]), bytes_of(args[2]));
   }
   if ((count == 3 || count == 4) && strcmp(args[0], "search") == 0) {
     niqqud_Scope scope = parse_scope(args[1]);
-    return search(scope, args[2], count == 4 ? parse_margin(args[3]) : NO_MARGIN);
+    return search(scope, bytes_of(args[2]), count == 4 ? parse_margin(args[3]) : NO_MARGIN);
   }
   quit(usage);
 }
 
 int main(int argc, char **argv) {
-  niqqud_NormalizerOrBadTable made = new_hebrew_normalizer();
-  if (made.kind == niqqud_NormalizerOrBadTable_failed) refuse_tables(made.failed);
-
-  int status = run(&made.ok, argc - 1, argv + 1);
-  niqqud_drop_Normalizer(&made.ok);
+  int status = run(argc - 1, argv + 1);
   if (fflush(stdout) != 0 || ferror(stdout)) quit("can't write the output");
   return status;
 }
