@@ -30,8 +30,10 @@ pub spec fn Decoder.has_read(self, chunk: [u8], earlier: Decoder) -> Bool {
   @pushed() == earlier.pushed() + chunk and earlier.chars().is_prefix_of(@chars())
 }
 
-// Passes `read` the characters that this chunk completes, and returns its result.
-pub fn Decoder.push<T: Owned>(edit self, chunk: [u8], read: fn(Str) -> T) -> T fails BadUtf8 {
+// Passes `read` the characters that this chunk completes, and returns its result. It's inline
+// because the normalizer's loop is a little slower otherwise.
+pub inline fn Decoder.push<T: Owned>(edit self, chunk: [u8], read: fn(Str) -> T) -> T
+    fails BadUtf8 {
   // A whole sheet may come as one chunk, which mustn't be copied.
   if @partial.is_empty() { read(@decode(chunk)) } else { read(@decode(concat([@partial, chunk]))) }
 }
