@@ -54,8 +54,6 @@ fn Decoder.decode(edit self, bytes: [u8]) -> Str fails BadUtf8 {
   proof utf8.goes_on_after(@used, bytes)
   text = whole_chars(bytes) else fail BadUtf8 { offset: advanced(@bytes_used, valid_size(bytes)) }
 
-  proof utf8.chars_join(@used, text.bytes)
-  proof utf8.lists_its_chars(text)
   @used = proof_only(@used + text.bytes)
   @bytes_used = advanced(@bytes_used, text.size)
   @partial.clear()

@@ -127,7 +127,7 @@ proof fn is_mapped_between(
   last = places[j]
   versions.lists_each_edge(original, tables)
   has_offset(boundaries, i - 1, original, source, tables)
-  has_offset(boundaries, i, original, source, tables)
+  has_offset(boundaries, i, original, source, tables)      // The first cluster ends here.
   has_offset(boundaries, j - 1, original, source, tables)  // The last cluster starts here.
   has_offset(boundaries, j, original, source, tables)
   has_offset(boundaries, i - 1, original, target, tables)

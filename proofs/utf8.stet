@@ -4,11 +4,6 @@ part of utf8
 
 pub proof fn lists_its_chars(text: Str) { claim text.char_list() == chars_of(text.bytes) }
 
-pub proof fn chars_join(a: [u8], b: [u8]) {
-  require is_utf8(a), is_utf8(b)
-  claim is_utf8(a + b) and chars_of(a + b) == chars_of(a) + chars_of(b)
-}
-
 pub proof fn rest_is_valid(a: [u8], b: [u8]) {
   require is_utf8(a)
   claim is_utf8(a + b) == is_utf8(b)
@@ -37,7 +32,6 @@ pub proof fn cuts_after(bytes: [u8], first: [Char], second: [Char]) {
     width = utf8_width(bytes[0])
     prove first[0].utf8_size() == width
     cuts_after(bytes[width..], first[1..], second)
-    chars_join(bytes[..width], bytes[width..][..at - width])
   }
 }
 
@@ -50,7 +44,6 @@ pub proof fn goes_on_after(before: [u8], bytes: [u8]) {
     if stops_being_utf8(bytes, at) { stops_being_utf8(before + bytes, before.size + at) }
   }
 
-  rest_is_valid(before, bytes)
   prove every rest: Rest {
     is_utf8(before + bytes + rest.bytes) == is_utf8(bytes + rest.bytes)
   } by {

@@ -36,7 +36,6 @@ pub fn search_chunks_widely(edit searcher: WideSearcher, chunks: [List<u8>]) -> 
 
   var found = List<WideMatch>()
   for at, chunk in chunks {
-    invariant identical(searcher.query, query) and searcher.wide.margin == margin
     invariant searcher.decoder.pushed() == joined(chunks[..at])
     invariant ranges_of(found) == searcher.wide.given(query)
     invariant are_settled(found, margin, searcher.wide.scan.chars, query.alphabet)
@@ -56,7 +55,6 @@ pub fn search_chunks_widely(edit searcher: WideSearcher, chunks: [List<u8>]) -> 
     0 <= each.wide.start < each.wide.end <= bytes.size
       and is_utf8(bytes[each.wide.start..each.wide.end])
   } by {
-    prove found_in(sheet, query).has(ranges_of(found)[at])
     matches.highlights_whole_clusters(sheet, ranges_of(found)[at], query)
     wide_ranges.is_text_between(bytes, each.wide.start, each.wide.end, query.alphabet)
   }
